@@ -1,0 +1,37 @@
+// Small generated networks, with so few stops that their routes often meet.
+import ./color { Difference, Rgb }
+import ./network { Network }
+
+pub type Stop = ash | birch | cedar | dock | elm | fort
+pub data RouteSketch { stops: List<Stop>, locked: Rgb? } where stops.size <= 4
+pub type RouteSketches = List<RouteSketch> where 1 <= it.size <= 5
+pub data Sketch { minimum: u8, routes: RouteSketches, crossings: List<(u8, u8)> }
+
+// Returns the crossings as positions of routes.
+pub fn Sketch.crossed(self) -> List<(Int, Int)> {
+  @crossings
+    .map(((first, second)) => (Int(first) % @routes.size, Int(second) % @routes.size))
+    .filter(((first, second)) => first != second)
+}
+
+pub fn Sketch.json(self) -> Text {
+  var routes = List<Text>()
+  for position, route in @routes {
+    stops = route.stops.map(stop => "\"{stop.name}\"").join(",")
+    locked = if route.locked is some(known) { ",\"locked\":\"{known}\"" } else { "" }
+    routes.push("\{\"name\":\"R{position}\",\"stops\":[{stops}]{locked}}")
+  }
+
+  crossings = @crossed().map(((first, second)) => "[\"R{first}\",\"R{second}\"]")
+  "\{\"minimum_difference\":{@minimum},\"routes\":[{routes.join(",")}],"
+    + "\"crossings\":[{crossings.join(",")}]}"
+}
+
+pub fn Sketch.network(self) -> Network { Network.parse(@json()) }
+
+// This is written from the spec's words, and shares nothing with the program.
+pub fn Sketch.meets(self, first: Int, second: Int) -> Bool {
+  @routes[first].stops.any(stop => @routes[second].stops.has(stop))
+    or @crossed().has((first, second))
+    or @crossed().has((second, first))
+}
