@@ -14,5 +14,5 @@
 3. Routes that meet differ by at least my minimum, in the very colors that I'm given. If they don't,
    I'm told each pair that falls short, and no other.
 4. The same network and seed give me the same palette.
-5. A wrong answer from Python never gets into my palette.
+5. A color from Python that's out of range, or doesn't convert back, never gets into my palette.
 6. The swatch sheet shows the same colors as the report, and never replaces my network file.

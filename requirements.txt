@@ -1,0 +1,1 @@
+# The glue needs only colorsys, which comes with Python.
