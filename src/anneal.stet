@@ -1,0 +1,184 @@
+// Searches for colors by simulated annealing.
+//
+// Each round draws a batch of candidates for every unlocked route, has Python convert the batch,
+// and offers the candidates one at a time. They're rounded before they're scored, so rounding can't
+// spoil a palette afterward.
+import random { Rng }
+import ./candidates { Hls }
+import ./color { Lab, Rgb }
+import ./converter { Converter }
+import ./network { Network }
+import ./palette { Palette }
+
+pub const usual_rounds = 800
+const candidates_per_route = 12
+const first_temperature = 0.5
+const last_temperature = 0.0002
+
+// Paler lines vanish on white paper, and darker ones look like the black of the labels.
+const darkest = 0.15
+const palest = 0.8
+
+// No two colors differ by this much. Aiming any higher would only make the costs overflow.
+const out_of_reach = 125.0
+
+// A route, as the search sees it.
+data Line {
+  route: Int,         // its position in the network
+  meets: List<Bool>,  // for each line
+  origin: Hls?,       // the candidate that its color came from, or none if it's locked
+  rgb: Rgb,
+  lab: Lab,
+}
+
+type Search { target: F64, lines: List<Line>, rng: Rng }
+
+// The list of ports keeps out the clock and all randomness but the seed's.
+pub fn propose(network: Network, seed: u64, rounds: Size = usual_rounds) -> Palette uses Converter {
+  claim if succeeds { identical(result.network, network) }
+
+  var search = Search.new(network, seed)
+  var best = search.lines, best_score = search.score()
+  for round in 0..rounds {
+    progress = F64(round) / F64(rounds)
+    search.run_round(first_temperature * (last_temperature / first_temperature).pow(progress))
+    score = search.score()
+    if score.is_better_than(best_score) { (best, best_score) = (search.lines, score) }
+  }
+
+  Palette(network, best.sorted_by(line => line.route).map(line => line.rgb))
+}
+
+// The lines are put in order of name, so that reordering the file doesn't change the palette.
+fn Search.new(map: Network, seed: u64) -> Search {
+  var rng = random.new(seed), lines = List<Line>()
+  order = List
+    .filled_by(map.routes.size, index => index)
+    .sorted_by(index => network.key(map.routes[index].name))
+  starts = order.map(_ => anywhere(edit rng))
+  start_colors = candidates.convert(starts)
+  for index, route in order {
+    locked = map.routes[route].locked
+    rgb = locked else start_colors[index]
+    lines.push(Line {
+      route,
+      meets: order.map(other => map.contact(route, other) is not none),
+      origin: if locked is none { starts[index] } else { none },
+      rgb,
+      lab: rgb.lab(),
+    })
+  }
+
+  Search { target: min(F64(map.minimum), out_of_reach), lines, rng }
+}
+
+fn Search.run_round(edit self, temperature: F64) {
+  var movable = List<Int>(), batch = List<Hls>()
+  for index in 0..@lines.size {
+    origin = @lines[index].origin else continue
+    movable.push(index)
+    for _ in 0..candidates_per_route { batch.push(candidate_after(origin, edit @rng)) }
+  }
+
+  converted = candidates.convert(batch)
+  for turn, index in movable {
+    var cost = @line_cost(index, @lines[index].lab, F64.infinity())
+    for at in turn * candidates_per_route..(turn + 1) * candidates_per_route {
+      // Metropolis's rule. Drawing the limit first lets a hopeless candidate be dropped early.
+      limit = cost - temperature * (1.0 - @rng.float()).ln()
+      lab = converted[at].lab()
+      new_cost = @line_cost(index, lab, limit)
+      if new_cost > limit { continue }
+      cost = new_cost
+      edit line = @lines[index]
+      (line.origin, line.rgb, line.lab) = (batch[at], converted[at], lab)
+    }
+  }
+}
+
+fn anywhere(edit rng: Rng) -> Hls {
+  Hls {
+    hue: rng.float(),
+    lightness: darkest + (palest - darkest) * rng.float(),
+    saturation: rng.float(),
+  }
+}
+
+// A third of the candidates are jumps, which can pass over a neighbor's color. The rest are nudges,
+// from a quarter of the range down to about one step of a channel.
+fn candidate_after(origin: Hls, edit rng: Rng) -> Hls {
+  if rng.below(3) == 0 { return anywhere(edit rng) }
+  reach = 0.25 * (-6.0 * rng.float()).exp2()
+  Hls {
+    hue: nudge(origin.hue, reach / 2.0, edit rng).floor_mod(1.0),
+    lightness: reflect(nudge(origin.lightness, reach, edit rng), darkest, palest),
+    saturation: reflect(nudge(origin.saturation, 2.0 * reach, edit rng), 0.0, 1.0),
+  }
+}
+
+fn nudge(value: F64, reach: F64, edit rng: Rng) -> F64 { value + reach * (2.0 * rng.float() - 1.0) }
+
+fn reflect(value: F64, low: F64, high: F64) -> F64 {
+  if value < low { 2.0 * low - value } else if value > high { 2.0 * high - value } else { value }
+}
+
+// What it would cost to give a line this color. It stops adding once it's over the limit.
+fn Search.line_cost(self, index: Int, lab: Lab, limit: F64) -> F64 {
+  var cost = style_cost(lab)
+  for other, line in @lines {
+    if cost > limit { break }
+    if other != index { cost += @pair_cost(lab, line.lab, line.meets[index]) }
+  }
+
+  cost
+}
+
+// All routes push each other apart a little, and neighbors more. Falling short outweighs that, and
+// grows so steeply that one pair isn't sacrificed for the rest when the minimum is out of reach.
+fn Search.pair_cost(self, first: Lab, second: Lab, is_meeting: Bool) -> F64 {
+  if not is_meeting and are_plainly_unlike(first, second) { return 0.0 }
+  distance = color.ciede2000(first, second)
+  if not is_meeting { return 0.5 * (-distance / 4.0).exp() }
+  (-distance / 8.0).exp() + 0.4 * (max(@target - distance, 0.0) / 4.0).expm1()
+}
+
+// A rough test, after CIE94, which saves most of the work in a large network.
+fn are_plainly_unlike(first: Lab, second: Lab) -> Bool {
+  mean_chroma = (first.chroma() + second.chroma()) / 2.0
+  colorful = ((first.a - second.a).powi(2) + (first.b - second.b).powi(2))
+    / (1.0 + 0.03 * mean_chroma).powi(2)
+  (first.lightness - second.lightness).powi(2) + colorful > 25.0 * 25.0
+}
+
+// Left alone, the search ends at the extremes: neon, pastel and near black. This small cost keeps
+// it among the colors that maps use, for as long as there's room.
+fn style_cost(lab: Lab) -> F64 {
+  0.0003 * outside(lab.lightness, 35.0, 75.0).powi(2)
+    + 0.00005 * outside(lab.chroma(), 35.0, 75.0).powi(2)
+}
+
+fn outside(value: F64, low: F64, high: F64) -> F64 { max(max(low - value, value - high), 0.0) }
+
+data Score { falls_short: Bool, cost: F64 }
+
+// A palette that meets the minimum beats any that doesn't, whatever it costs.
+fn Score.is_better_than(self, other: Score) -> Bool {
+  if @falls_short == other.falls_short { @cost < other.cost } else { other.falls_short }
+}
+
+// Pairs of locked routes are left out, since nothing can be done about them.
+fn Search.score(self) -> Score {
+  var score = Score { falls_short: false, cost: 0.0 }
+  for index, line in @lines {
+    if line.origin is none { continue }
+    score.cost += style_cost(line.lab)
+    for position, other in @lines {
+      if position >= index and other.origin is not none { continue }
+      is_meeting = line.meets[position]
+      score.cost += @pair_cost(line.lab, other.lab, is_meeting)
+      if is_meeting and color.ciede2000(line.lab, other.lab) < @target { score.falls_short = true }
+    }
+  }
+
+  score
+}

@@ -1,0 +1,59 @@
+import ./sketches { RouteSketch, Sketch }
+
+// Routes that all meet at one stop, in the given order. The names that begin with # are locked.
+fn hub(names: [Text], minimum: Int) -> Network {
+  routes = names.map(name => {
+    locked = if name.starts_with("#") { "\"{name}\"" } else { "null" }
+    "\{\"name\": \"{name}\", \"stops\": [\"Hub\"], \"locked\": {locked}}"
+  })
+
+  Network.parse("\{\"minimum_difference\": {minimum}, \"routes\": [{routes.join(",")}]}")
+}
+
+fn numbered(count: Size) -> List<Text> { List.filled_by(count, index => "R{index}") }
+
+test "a minimum that leaves little room is met" {
+  set_time_limit(120s)
+
+  // With no minimum, ten routes settle about 30 apart.
+  expect propose(hub(numbered(10), 34), each(u64(1), 2)).compare().short.is_empty()
+}
+
+test "new routes keep clear of locked ones, even if two of those clash" {
+  comparison = propose(hub(["#ff0000", "A", "#fe0000", "#0000ff", "B"], 45), 1, 200).compare()
+  expect comparison.short.map(pair => (pair.first, pair.second)) == [(0, 2)]
+}
+
+test "when the minimum is out of reach, no pair is sacrificed" {
+  short = propose(hub(numbered(5), each(90, 1_000_000_000)), 1, 200).compare().short
+  expect not short.is_empty() and short[0].difference > 35
+}
+
+test "routes that never meet still get different colors" {
+  routes = List.filled(5, RouteSketch { stops: [], locked: none })
+  apart = propose(Sketch { minimum: 0, routes, crossings: [] }.network(), 1, 200).compare().apart
+  expect apart[0].difference > 15
+}
+
+test "a seed gives the same palette again, and the locks hold" (sketch: Sketch, seed: u64) {
+  colors = propose(sketch.network(), seed, 3).colors
+  expect propose(sketch.network(), seed, 3).colors == colors
+  for index, route in sketch.routes {
+    if route.locked is some(locked) { expect colors[index] == locked }
+  }
+}
+
+test "another seed gives another palette" {
+  expect propose(hub(numbered(3), 20), 1, 20).colors != propose(hub(numbered(3), 20), 2, 20).colors
+}
+
+test "the order of the routes in the file doesn't matter" {
+  names: List<Text> = ["B", "#00aa00", "A", "C"]
+  expect propose(hub(names, 20), 7, 20).colors
+    == propose(hub(names.reversed(), 20), 7, 20).colors.reversed()
+}
+
+test "a wrong answer from Python ends the search" {
+  Converter.convert.answer_next(:ok([2.0, 0.0, 0.0]))
+  expect propose(hub(["A"], 20), 1) fails :out_of_range
+}
