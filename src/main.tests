@@ -1,0 +1,81 @@
+import server/scenarios { CommandResult, run_command, write_file }
+import ./converter { Converter }
+
+const harbor: Str = embed "../examples/harbor.json"
+const harbor_report: Str = embed "../examples/harbor.txt"
+
+const clash = """
+  \{"minimum_difference": 20, "crossings": [["Snow", "Coal"]], "routes": [
+    \{"name": "Coal", "locked": "#000000", "stops": ["x", "y"]},
+    \{"name": "Ink", "locked": "#000000", "stops": ["y", "x"]},
+    \{"name": "Snow", "locked": "#FFFFFF", "stops": ["z"]}]}
+  """
+
+fn with_tool(scene: fn()) {
+  scenarios.run(main, autostart: false, files: [("harbor", harbor), ("clash", clash)], scene)
+}
+
+// If this fails after a change to the search, designers' saved seeds have stopped working.
+test "the example's seed still gives its palette" with scenarios {
+  with_tool(() => {
+    expect run_command(each("harbor", "harbor --seed 1")) == CommandResult { stdout: harbor_report }
+  })
+}
+
+test "another seed is printed, with another palette" with scenarios {
+  with_tool(() => {
+    printed = run_command("harbor --seed 18446744073709551615").stdout
+    expect printed.starts_with("Palette for seed 18446744073709551615:\n")
+    expect printed.lines()[8] != harbor_report.lines()[8]
+  })
+}
+
+test "a pair that falls short is named, and the exit code is 1" with scenarios {
+  expected = """
+    Palette for seed 1:
+    Coal  #000000  locked
+    Ink   #000000  locked
+    Snow  #ffffff  locked
+
+    The minimum difference of 20.00 is NOT met by 1 of 2 pairs of neighboring routes.
+
+    Falling short:
+    0.00  Coal  Ink  share track, both locked
+
+    Next most likely to be confused:
+    100.00  Coal  Snow  cross, both locked
+
+    Most alike of those that never meet:
+    100.00  Ink  Snow  never meet, both locked
+
+    """
+
+  with_tool(() => {
+    expect run_command("clash") == CommandResult { exit_code: 1, stdout: expected }
+  })
+}
+
+fn refusal(message: Str) -> CommandResult {
+  CommandResult { exit_code: 2, stderr: "linecolors: {message}\n" }
+}
+
+test "bad input is explained, and the exit code is 2" with scenarios {
+  with_tool(() => {
+    expect run_command("missing") == refusal(`"missing": no such file or folder`)
+    write_file("bad", clash.replace("#FFFFFF", "white"))
+    expect run_command("bad") == refusal(`bad: "routes[2].locked": must be a color such as #0065bd`)
+    write_file("bad", clash.replace(`["Snow"`, `["Sleet"`))
+    expect run_command("bad") == refusal(`bad: a crossing names "Sleet", which isn't a route`)
+    expect run_command("clash --seed -1").exit_code == 2
+  })
+}
+
+test "if Python answers wrongly there's no palette, and the exit code is 3" with scenarios {
+  Converter.convert.answer_next(:ok([]))
+  with_tool(() => {
+    expect run_command("harbor") == CommandResult {
+      exit_code: 3,
+      stderr: "linecolors: Python's colorsys failed: it returned the wrong number of values\n",
+    }
+  })
+}

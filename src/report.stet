@@ -1,0 +1,57 @@
+// The palette and its weakest pairs, as text for a terminal.
+import unicode
+import ./palette { Comparison, Pair, Palette }
+
+// Every pair that falls short is listed. Of the others, only this many of each kind are.
+const closest_meeting = 5
+const closest_apart = 3
+
+pub fn write(palette: Palette, comparison: Comparison, seed: u64) -> Text {
+  var routes = List<List<Text>>()
+  for index, route in palette.network.routes {
+    status = if route.locked is none { "new" } else { "locked" }
+    routes.push([route.name, "{palette.colors[index]}", status])
+  }
+
+  next = if comparison.short.is_empty() { "Most" } else { "Next most" }
+  "Palette for seed {seed}:\n{unicode.format_table(routes, [])}\n{verdict(palette, comparison)}\n"
+    + section("Falling short", palette, comparison.short)
+    + section(
+      "{next} likely to be confused",
+      palette,
+      comparison.enough.first_items(closest_meeting),
+    )
+    + section(
+      "Most alike of those that never meet",
+      palette,
+      comparison.apart.first_items(closest_apart),
+    )
+}
+
+pub fn verdict(palette: Palette, comparison: Comparison) -> Text {
+  meeting = comparison.short.size + comparison.enough.size
+  if meeting == 0 { return "No routes meet." }
+  outcome = if comparison.short.is_empty() { "met" } else { "NOT met" }
+  count = if comparison.short.is_empty() { meeting } else { comparison.short.size }
+  "The minimum difference of {palette.network.minimum} is {outcome} by {count} of "
+    + "{meeting.with_noun("pair", "pairs")} of neighboring routes."
+}
+
+// Says how a pair meets, and whether the search had any say in its colors.
+pub fn remark(palette: Palette, pair: Pair) -> Text {
+  routes = palette.network.routes
+  phrase = pair.contact?.phrase else "never meet"
+  is_fixed = routes[pair.first].locked is not none and routes[pair.second].locked is not none
+  if is_fixed { "{phrase}, both locked" } else { phrase }
+}
+
+fn section(title: Str, palette: Palette, pairs: [Pair]) -> Text {
+  if pairs.is_empty() { return "" }
+  var rows = List<List<Text>>()
+  for pair in pairs {
+    (first, second) = (palette.network.routes[pair.first], palette.network.routes[pair.second])
+    rows.push(["{pair.difference}", first.name, second.name, remark(palette, pair)])
+  }
+
+  "\n{title}:\n{unicode.format_table(rows, [:right])}"
+}
