@@ -1,15 +1,17 @@
-// linecolors NETWORK [--seed N]
+// linecolors NETWORK [--seed N] [--sheet FILE]
 import cli
 import io
 import system
 import ./anneal
 import ./network { Network }
 import ./report
+import ./sheet
 
 // Chooses colors for a transit map, keeping routes that cross or share track easy to tell apart.
 data Options {
   network: cli.File,  // a JSON file of routes, crossings and locked colors
   seed: u64 = 1,      // another seed gives another palette
+  sheet: cli.File?,   // draw a swatch sheet in this SVG file
 }
 
 Options is cli.Cli { network as "NETWORK" }
@@ -28,8 +30,20 @@ fn read_network(file: cli.File) -> Network {
   Network.parse(source) catch e { fail Failure { status: :bad_input, message: "{file}: {e}" } }
 }
 
+fn check_sheet_is_not_network(options: Options) {
+  file = options.sheet else return
+  is_network = io.is_same_file(file.path(), options.network.path()) catch e {
+    fail Failure { status: :bad_input, message: "{e}" }
+  }
+
+  if is_network {
+    fail Failure { status: :bad_input, message: "the sheet would replace the network" }
+  }
+}
+
 fn run(options: Options) -> Status {
   map = read_network(options.network)
+  check_sheet_is_not_network(options)
   palette = anneal.propose(map, options.seed) catch e {
     fail Failure { status: :broke_down, message: "Python's colorsys failed: {e}" }
   }
@@ -37,6 +51,12 @@ fn run(options: Options) -> Status {
   comparison = palette.compare()
   io.write_stdout(report.write(palette, comparison, options.seed)) catch e {
     fail Failure { status: :broke_down, message: "the report is incomplete: {e}" }
+  }
+
+  if options.sheet is some(file) {
+    io.save(file.path(), sheet.draw(palette, comparison, options.seed)) catch e {
+      fail Failure { status: :broke_down, message: "the sheet wasn't saved: {e}" }
+    }
   }
 
   if comparison.short.is_empty() { :minimum_met } else { :falls_short }

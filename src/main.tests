@@ -1,4 +1,4 @@
-import server/scenarios { CommandResult, run_command, write_file }
+import server/scenarios { CommandResult, read_file, run_command, write_file }
 import ./converter { Converter }
 
 const harbor: Str = embed "../examples/harbor.json"
@@ -77,5 +77,28 @@ test "if Python answers wrongly there's no palette, and the exit code is 3" with
       exit_code: 3,
       stderr: "linecolors: Python's colorsys failed: it returned the wrong number of values\n",
     }
+  })
+}
+
+test "the sheet is drawn even if a pair falls short" with scenarios {
+  with_tool(() => {
+    expect run_command("clash --sheet out.svg") == run_command("clash")
+    expect read_file("out.svg") is some(picture) and picture.contains("Falling short")
+  })
+}
+
+test "the sheet never replaces the network" with scenarios {
+  with_tool(() => {
+    expect run_command("clash --sheet {each("clash", "./clash")}")
+      == refusal("the sheet would replace the network")
+    expect read_file("clash") == clash
+  })
+}
+
+test "if the sheet can't be saved, the palette is still printed" with scenarios {
+  with_tool(() => {
+    outcome = run_command("clash --sheet nowhere/out.svg")
+    expect outcome.exit_code == 3 and outcome.stderr.contains("the sheet wasn't saved")
+    expect outcome.stdout == run_command("clash").stdout
   })
 }

@@ -1,5 +1,6 @@
 // The palette and its weakest pairs, as text for a terminal.
 import unicode
+import ./network { Route }
 import ./palette { Comparison, Pair, Palette }
 
 // Every pair that falls short is listed. Of the others, only this many of each kind are.
@@ -9,8 +10,7 @@ const closest_apart = 3
 pub fn write(palette: Palette, comparison: Comparison, seed: u64) -> Text {
   var routes = List<List<Text>>()
   for index, route in palette.network.routes {
-    status = if route.locked is none { "new" } else { "locked" }
-    routes.push([route.name, "{palette.colors[index]}", status])
+    routes.push([route.name, "{palette.colors[index]}", status(route)])
   }
 
   next = if comparison.short.is_empty() { "Most" } else { "Next most" }
@@ -26,6 +26,10 @@ pub fn write(palette: Palette, comparison: Comparison, seed: u64) -> Text {
       palette,
       comparison.apart.first_items(closest_apart),
     )
+}
+
+pub fn status(route: Route) -> Str {
+  if route.locked is none { "new" } else { "locked" }
 }
 
 pub fn verdict(palette: Palette, comparison: Comparison) -> Text {

@@ -1,0 +1,124 @@
+// The swatch sheet: an SVG picture of the palette, and of each two routes that meet, side by side.
+import markup
+import unicode
+import ./color { Rgb }
+import ./network { Contact }
+import ./palette { Comparison, Pair, Palette }
+import ./report
+
+const margin = 32
+const gap = 16
+const columns = 3
+const card_width = 320
+const card_height = 124
+const swatch_height = 56
+const page_width = 2 * margin + columns * card_width + (columns - 1) * gap
+
+const ink = Rgb { red: 0, green: 0, blue: 0 }
+const paper = Rgb { red: 255, green: 255, blue: 255 }
+const warning = Rgb { red: 176, green: 0, blue: 32 }
+const hairline = Rgb { red: 208, green: 208, blue: 208 }
+
+// A page that grows downward.
+type Page { parts: List<Html> = [], bottom: Int = 0 }
+
+pub fn draw(palette: Palette, comparison: Comparison, seed: u64) -> Text {
+  var page = Page {}
+  page.add_line("Palette for seed {seed}", 26, ink)
+  page.add_line(
+    report.verdict(palette, comparison),
+    14,
+    if comparison.short.is_empty() { ink } else { warning },
+  )
+  page.add_grid(
+    List.filled_by(palette.colors.size, route => swatch(palette, route, 0, card_width)),
+    swatch_height,
+  )
+  if not comparison.short.is_empty() {
+    page.add_line("Falling short", 18, warning)
+    page.add_grid(comparison.short.map(pair => card(palette, pair, warning)), card_height)
+  }
+
+  if not comparison.enough.is_empty() {
+    page.add_line("Neighbors, the most likely to be confused first", 18, ink)
+    page.add_grid(comparison.enough.map(pair => card(palette, pair, hairline)), card_height)
+  }
+
+  height = page.bottom + gap
+  picture: Html = """
+    <svg xmlns="http://www.w3.org/2000/svg" width="{page_width}" height="{height}" viewBox="0 0 {page_width} {height}" font-family="Helvetica, Arial, sans-serif">
+    <rect width="{page_width}" height="{height}" fill="{paper}"/>
+    {page.parts}</svg>
+
+    """
+
+  picture.xml()
+}
+
+fn Page.add_line(edit self, words: Str, size: Int, fill: Rgb) {
+  @bottom += 2 * size
+  @parts.push(label(words, margin, @bottom, size, fill, page_width - 2 * margin))
+}
+
+fn Page.add_grid(edit self, cells: [Html], cell_height: Int) {
+  @bottom += gap
+  for row in cells.chunks(columns) {
+    for column, cell in row {
+      left = margin + column * (card_width + gap)
+      @parts.push("<g transform=\"translate({left} {@bottom})\">{cell}</g>\n")
+    }
+
+    @bottom += cell_height + gap
+  }
+}
+
+// Two swatches that touch, above the same colors as thin lines, which are harder to tell apart.
+fn card(palette: Palette, pair: Pair, border: Rgb) -> Html {
+  half = card_width / 2
+  parts: List<Html> = [
+    "<rect x=\"0.5\" y=\"0.5\" width=\"{card_width - 1}\" height=\"{card_height - 1}\" fill=\"none\" stroke=\"{border}\"/>",
+    swatch(palette, pair.first, 0, half),
+    swatch(palette, pair.second, half, half),
+    junction(pair.contact, palette.colors[pair.first], palette.colors[pair.second]),
+    label("{pair.difference}", half + 10, 88, 18, ink, half - 20),
+    label(report.remark(palette, pair), half + 10, 107, 11, ink, half - 12),
+  ]
+
+  Html.join(parts)
+}
+
+fn swatch(palette: Palette, index: Int, left: Int, width: Int) -> Html {
+  (route, fill) = (palette.network.routes[index], palette.colors[index])
+  lettering = if fill.lab().lightness > 52.0 { ink } else { paper }
+  name = label(route.name, left + 10, 24, 15, lettering, width - 20)
+  details = label("{fill} {report.status(route)}", left + 10, 43, 12, lettering, width - 20)
+  "<rect x=\"{left}\" width=\"{width}\" height=\"{swatch_height}\" fill=\"{fill}\"/>{name}{details}"
+}
+
+// Draws two routes meeting as they would on the map.
+fn junction(contact: Contact?, first: Rgb, second: Rgb) -> Html {
+  if contact == :track {
+    return Html.join([
+      track("14,87 146,87", first),
+      track("14,112 34,112 53,93 107,93 126,112 146,112", second),
+    ])
+  }
+
+  station: Html = if contact == :stop {
+    "<circle cx=\"80\" cy=\"90\" r=\"6\" fill=\"{paper}\" stroke=\"{ink}\" stroke-width=\"2\"/>"
+  } else {
+    ""
+  }
+
+  Html.join([track("14,90 146,90", first), track("14,110 60,110 100,70 146,70", second), station])
+}
+
+fn track(points: Str, stroke: Rgb) -> Html {
+  "<polyline points=\"{points}\" fill=\"none\" stroke=\"{stroke}\" stroke-width=\"6\" stroke-linejoin=\"round\"/>"
+}
+
+// Long words are set smaller rather than cut, since two names may differ only at the end.
+fn label(words: Str, left: Int, baseline: Int, size: Int, fill: Rgb, room: Int) -> Html {
+  fitted = min(F64(size), F64(room) / (0.6 * F64(unicode.display_width(words))))
+  "<text x=\"{left}\" y=\"{baseline}\" font-size=\"{fitted.round_to(2)}\" fill=\"{fill}\">{words}</text>"
+}
