@@ -3,6 +3,7 @@
 // Each round draws a batch of candidates for every unlocked route, has Python convert the batch,
 // and offers the candidates one at a time. They're rounded before they're scored, so rounding can't
 // spoil a palette afterward.
+import math { tau }
 import random { Rng }
 import ./candidates { Hls }
 import ./color { Lab, Rgb }
@@ -27,6 +28,7 @@ data Line {
   route: Int,         // its position in the network
   meets: List<Bool>,  // for each line
   origin: Hls?,       // the candidate that its color came from, or none if it's locked
+  favorite: F64?,     // the direction in CIELAB that it leans toward, in radians
   rgb: Rgb,
   lab: Lab,
 }
@@ -38,15 +40,27 @@ pub fn propose(network: Network, seed: u64, rounds: Size = usual_rounds) -> Pale
   claim if succeeds { identical(result.network, network) }
 
   var search = Search.new(network, seed)
-  var best = search.lines, best_score = search.score()
-  for round in 0..rounds {
-    progress = F64(round) / F64(rounds)
-    search.run_round(first_temperature * (last_temperature / first_temperature).pow(progress))
-    score = search.score()
-    if score.is_better_than(best_score) { (best, best_score) = (search.lines, score) }
+  search.anneal(rounds)
+  if search.score().falls_short {
+    // The minimum matters more than variety.
+    for edit line in search.lines { line.favorite = none }
+    search.anneal(rounds)
   }
 
-  Palette(network, best.sorted_by(line => line.route).map(line => line.rgb))
+  Palette(network, search.lines.sorted_by(line => line.route).map(line => line.rgb))
+}
+
+// Heats and cools the lines, and leaves them at the best palette that they had along the way.
+fn Search.anneal(edit self, rounds: Size) {
+  var best = @lines, best_score = @score()
+  for round in 0..rounds {
+    progress = F64(round) / F64(rounds)
+    @run_round(first_temperature * (last_temperature / first_temperature).pow(progress))
+    score = @score()
+    if score.is_better_than(best_score) { (best, best_score) = (copy @lines, score) }
+  }
+
+  @lines = best
 }
 
 // The lines are put in order of name, so that reordering the file doesn't change the palette.
@@ -64,6 +78,7 @@ fn Search.new(map: Network, seed: u64) -> Search {
       route,
       meets: order.map(other => map.contact(route, other) is not none),
       origin: if locked is none { starts[index] } else { none },
+      favorite: tau * rng.float(),
       rgb,
       lab: rgb.lab(),
     })
@@ -124,7 +139,7 @@ fn reflect(value: F64, low: F64, high: F64) -> F64 {
 
 // What it would cost to give a line this color. It stops adding once it's over the limit.
 fn Search.line_cost(self, index: Int, lab: Lab, limit: F64) -> F64 {
-  var cost = style_cost(lab)
+  var cost = style_cost(lab) + @lines[index].whim_cost(lab)
   for other, line in @lines {
     if cost > limit { break }
     if other != index { cost += @pair_cost(lab, line.lab, line.meets[index]) }
@@ -157,6 +172,13 @@ fn style_cost(lab: Lab) -> F64 {
     + 0.00005 * outside(lab.chroma(), 35.0, 75.0).powi(2)
 }
 
+// The seed gives each line a favorite hue. Otherwise, among locked colors, every seed would find
+// the same few gaps, and the designer would have nothing to choose from.
+fn Line.whim_cost(self, lab: Lab) -> F64 {
+  favorite = @favorite else return 0.0
+  0.15 * (1.0 - (lab.b.atan2(lab.a) - favorite).cos())
+}
+
 fn outside(value: F64, low: F64, high: F64) -> F64 { max(max(low - value, value - high), 0.0) }
 
 data Score { falls_short: Bool, cost: F64 }
@@ -171,7 +193,7 @@ fn Search.score(self) -> Score {
   var score = Score { falls_short: false, cost: 0.0 }
   for index, line in @lines {
     if line.origin is none { continue }
-    score.cost += style_cost(line.lab)
+    score.cost += style_cost(line.lab) + line.whim_cost(line.lab)
     for position, other in @lines {
       if position >= index and other.origin is not none { continue }
       is_meeting = line.meets[position]

@@ -15,7 +15,6 @@ fn numbered(count: Size) -> List<Text> { List.filled_by(count, index => "R{index
 test "a minimum that leaves little room is met" {
   set_time_limit(120s)
 
-  // With no minimum, ten routes settle about 30 apart.
   expect propose(hub(numbered(10), 34), each(u64(1), 2)).compare().short.is_empty()
 }
 
@@ -45,6 +44,17 @@ test "a seed gives the same palette again, and the locks hold" (sketch: Sketch, 
 
 test "another seed gives another palette" {
   expect propose(hub(numbered(3), 20), 1, 20).colors != propose(hub(numbered(3), 20), 2, 20).colors
+}
+
+test "seeds offer a real choice, even among locked colors" {
+  map = hub(["A", "#da291c", "#0057b8", "#00843d", "#ffc72c", "#b0389c"], 20)
+  var choices = List<Rgb>()
+  for seed in 1..=8 {
+    offered = propose(map, u64(seed), 200).colors[0]
+    if choices.all(other => color.difference(offered, other) > 15) { choices.push(offered) }
+  }
+
+  expect choices.size >= 4
 }
 
 test "the order of the routes in the file doesn't matter" {
