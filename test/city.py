@@ -1,0 +1,59 @@
+#!/usr/bin/env python3
+"""Runs the built program on a city of 40 routes, and checks what it prints and draws."""
+import itertools
+import json
+import os
+import random
+import subprocess
+import xml.etree.ElementTree as xml
+
+SVG = "{http://www.w3.org/2000/svg}"
+LOCKS = ["#da291c", "#0057b8", "#00843d", "#ffc72c"]
+
+generator = random.Random(1)
+routes = [
+    {"name": f"R{number}", "stops": [f"S{generator.randrange(1200)}" for _ in range(20)]}
+    for number in range(40)
+]
+for route, color in zip(routes, LOCKS):
+    route["locked"] = color
+meeting = {
+    (one["name"], other["name"])
+    for one, other in itertools.combinations(routes, 2)
+    if set(one["stops"]) & set(other["stops"])
+}
+
+
+def run(minimum):
+    """Returns the exit code, the report and the sheet."""
+    with open("city.json", "w") as file:
+        json.dump({"minimum_difference": minimum, "routes": routes}, file)
+    command = [os.environ["PROGRAM"], "city.json", "--seed", "7", "--sheet", "city.svg"]
+    done = subprocess.run(command, stdout=subprocess.PIPE, text=True)
+    with open("city.svg") as file:
+        return done.returncode, done.stdout, file.read()
+
+
+def check(minimum, expected_code):
+    outcome = code, report, sheet = run(minimum)
+    assert code == expected_code, report
+    colors = dict(line.split()[:2] for line in report.splitlines()[1:1 + len(routes)])
+    assert list(colors.values())[:len(LOCKS)] == LOCKS
+
+    differences = {}
+    for card in xml.fromstring(sheet).findall(SVG + "g")[len(routes):]:
+        first, _, second, _, difference, _ = [text.text for text in card.findall(SVG + "text")]
+        fills = [rect.get("fill") for rect in card.findall(SVG + "rect")[1:]]
+        assert fills == [colors[first], colors[second]]
+        differences[first, second] = float(difference)
+    assert set(differences) == meeting
+
+    listed = report.partition("Falling short:\n")[2].partition("\n\n")[0].splitlines()
+    short = {pair for pair, difference in differences.items() if difference < minimum}
+    assert {tuple(line.split()[1:3]) for line in listed} == short
+    assert bool(short) == (code == 1)
+    return outcome
+
+
+assert check(30, expected_code=0) == run(30), "a second run gave something else"
+check(70, expected_code=1)
