@@ -16,3 +16,20 @@
 4. The same network and seed give me the same palette.
 5. A color from Python that's out of range, or doesn't convert back, never gets into my palette.
 6. The swatch sheet shows the same colors as the report, and never replaces my network file.
+
+## Other rules
+- Names of routes and stops match whatever their case or spacing, or how an accent was typed.
+- Routes share track if they have the same two stops in a row, in either direction.
+- A file is refused if it has an unknown field, no routes, a blank name, two routes with one name,
+  or a crossing that names an unknown route or the same route twice. A route may have no stops.
+- The minimum has at most two decimal places. Differences are rounded down to two, and a pair that's
+  exactly at the minimum meets it.
+- New colors have an HLS lightness from 15% to 80%, so that they show on white and aren't taken for
+  black. A locked color can be anything.
+- Routes that never meet are kept unlike where there's room, but the minimum doesn't apply to them.
+- When the minimum is out of reach, the search keeps the worst pair as far apart as it can, even if
+  more pairs then fall a little short.
+- Listing the same routes in another order gives the same palette. Renaming one may change it.
+- The report lists every pair that falls short, the five closest other pairs that meet, and the
+  three closest that don't. The sheet shows every pair that meets.
+- The sheet is drawn only with `--sheet`, and replaces any file of that name but the network.
