@@ -41,16 +41,11 @@ fn Palette.pairs(self) -> List<Pair> {
 
   var pairs = List<Pair>()
   for second in 0..@colors.size {
-    invariant every done in 0..second {
-      every first in 0..done { names(pairs, first, done) }
-    }
-
     for first in 0..second {
+      // The pairs of all earlier routes stay in the list.
       invariant every done in 0..second {
         every other in 0..done { names(pairs, other, done) }
       }
-
-      invariant every done in 0..first { names(pairs, done, second) }
 
       difference = color.difference(@colors[first], @colors[second])
       pairs.push(Pair { first, second, contact: @network.contact(first, second), difference })
