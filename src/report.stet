@@ -37,7 +37,7 @@ pub fn verdict(palette: Palette, comparison: Comparison) -> Text {
   if meeting == 0 { return "No routes meet." }
   outcome = if comparison.short.is_empty() { "met" } else { "NOT met" }
   count = if comparison.short.is_empty() { meeting } else { comparison.short.size }
-  "The minimum difference of {palette.network.minimum} is {outcome} by {count} of "
+  "The minimum difference of {palette.network.minimum} is {outcome} by {count.with_commas()} of "
     + "{meeting.with_noun("pair", "pairs")} of neighboring routes."
 }
 
