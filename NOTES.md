@@ -1,18 +1,14 @@
 # Notes
 
 ## Open questions about the spec
-- **Does sharing one stop count as crossing?** The spec speaks of "any other crossings", so it's
-  taken to. Those routes have to meet the minimum too.
-- **Are the colors that riders already know the locked ones?** They're taken to be. There's no color
-  that is preferred but may move.
-- **What if two locked routes meet and are too alike?** Both rules can't hold. The locks win, and
-  the pair is reported as falling short.
+None.
 
 ## Rules that must always hold
-1. A color that I locked never changes.
-2. No two routes that cross or share track are overlooked.
+1. A color that I locked never changes. The colors that riders know are the locked ones.
+2. No two routes that cross or share track are overlooked. One shared stop is a meeting.
 3. Routes that meet differ by at least my minimum, in the very colors that I'm given. If they don't,
-   I'm told each pair that falls short, and no other.
+   I'm told each pair that falls short, and no other. Two locked routes that clash keep their
+   colors, and are reported as falling short.
 4. The same network and seed give me the same palette.
 5. A color from Python that's out of range, or doesn't convert back, never gets into my palette.
 6. The swatch sheet shows the same colors as the report, and never replaces my network file.
