@@ -1,3 +1,5 @@
+import codec
+import sha256
 import ./sketches { RouteSketch, Sketch }
 
 // Routes that all meet at one stop, in the given order. The names that begin with # are locked.
@@ -40,6 +42,16 @@ test "a seed gives the same palette again, and the locks hold" (sketch: Sketch, 
   for index, route in sketch.routes {
     if route.locked is some(locked) { expect colors[index] == locked }
   }
+}
+
+// One long search can hide an extra random draw, since its draws soon fall back into step and it
+// forgets where it began. Many short ones can't. Nothing reaches 200, so that always searches
+// twice.
+test "short searches give the palettes that they always have" {
+  (minimum, saved_digest) = each((0, "9bb3287e200b1b4d"), (200, "d67d8a3e02dc07e5"))
+  map = hub(["#da291c", "A", "B", "C"], minimum)
+  palettes = List.filled_by(50, seed => propose(map, u64(seed), 2).colors)
+  expect codec.hex(sha256.sha256("{palettes}")[..8]) == saved_digest
 }
 
 test "another seed gives another palette" {

@@ -11,6 +11,19 @@ const clash = """
     \{"name": "Snow", "locked": "#FFFFFF", "stops": ["z"]}]}
   """
 
+fn crowded(minimum: Int) -> Text {
+  """
+    \{"minimum_difference": {minimum}, "routes": [
+      \{"name": "1", "locked": "#0057b8", "stops": ["Hub"]},
+      \{"name": "2", "locked": "#da291c", "stops": ["Hub"]},
+      \{"name": "A", "stops": ["Hub"]},
+      \{"name": "B", "stops": ["Hub"]},
+      \{"name": "C", "stops": ["Hub"]},
+      \{"name": "D", "stops": ["Hub"]},
+      \{"name": "E", "stops": ["Hub"]}]}
+    """
+}
+
 fn with_tool(scene: fn()) {
   scenarios.run(main, autostart: false, files: [("harbor", harbor), ("clash", clash)], scene)
 }
@@ -20,6 +33,30 @@ test "the example's seed still gives its palette" with scenarios {
   with_tool(() => {
     expect run_command(each("harbor", "harbor --seed 1")) == CommandResult { stdout: harbor_report }
   })
+}
+
+fn new_colors(printed: Str) -> Text {
+  rows = printed.lines().filter(line => line.ends_with("  new"))
+  rows.filter_map(row => row.words().get(1)).join(" ")
+}
+
+// The same goes for these. The second search reaches a minimum of 42, and falls short of 50.
+test "a seed that needs the second search still gives its palette" with scenarios {
+  set_time_limit(120s)
+
+  (minimum, seed, exit_code, saved) = each(
+    (42, 4, 0, "#315800 #01d869 #feb60c #0dd0fd #fe94f7"),
+    (50, 5, 1, "#ffb600 #26590c #00ff30 #ff99ff #00dcff"),
+  )
+
+  with_tool(() => {
+    write_file("crowded", crowded(minimum))
+    outcome = run_command("crowded --seed {seed}")
+    expect outcome.exit_code == exit_code and new_colors(outcome.stdout) == saved
+  })
+
+  // Both searches ran. Python is asked twice for the starting colors, and twice in each round.
+  expect Converter.convert.calls.size == 2 * (1 + 2 * anneal.usual_rounds)
 }
 
 test "another seed is printed, with another palette" with scenarios {

@@ -1,5 +1,6 @@
 #!/usr/bin/env python3
 """Runs the built program on a city of 40 routes, and checks what it prints and draws."""
+import hashlib
 import itertools
 import json
 import os
@@ -34,11 +35,13 @@ def run(minimum):
         return done.returncode, done.stdout, file.read()
 
 
-def check(minimum, expected_code):
+def check(minimum, expected_code, saved_digest):
     outcome = code, report, sheet = run(minimum)
     assert code == expected_code, report
     colors = dict(line.split()[:2] for line in report.splitlines()[1:1 + len(routes)])
     assert list(colors.values())[:len(LOCKS)] == LOCKS
+    digest = hashlib.sha256(" ".join(colors.values()).encode()).hexdigest()[:16]
+    assert digest == saved_digest, f"a saved seed has stopped working:\n{report}"
 
     differences = {}
     for card in xml.fromstring(sheet).findall(SVG + "g")[len(routes):]:
@@ -55,5 +58,6 @@ def check(minimum, expected_code):
     return outcome
 
 
-assert check(30, expected_code=0) == run(30), "a second run gave something else"
-check(70, expected_code=1)
+first_run = check(30, expected_code=0, saved_digest="357ec9679379089f")
+assert first_run == run(30), "a second run gave something else"
+check(70, expected_code=1, saved_digest="45bd36da9d09b910")
