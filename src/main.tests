@@ -124,6 +124,21 @@ test "the sheet is drawn even if a pair falls short" with scenarios {
   })
 }
 
+test "the sheet has the report's seed, colors and verdict" with scenarios {
+  seed = each("2", "18446744073709551615")
+  with_tool(() => {
+    printed = run_command("harbor --seed {seed} --sheet out.svg").stdout.lines()
+    picture = read_file("out.svg") else panic("the sheet is saved")
+    expect picture.contains(">Palette for seed {seed}<")
+    for row in printed[1..11] {
+      [_, color, status] = row.words().list() else panic("a route's row has three cells")
+      expect picture.contains(">{color} {status}<")
+    }
+
+    expect printed[12].starts_with("The minimum") and picture.contains(">{printed[12]}<")
+  })
+}
+
 test "the sheet never replaces the network" with scenarios {
   with_tool(() => {
     expect run_command("clash --sheet {each("clash", "./clash")}")

@@ -43,6 +43,9 @@ def check(minimum, expected_code, saved_digest):
     digest = hashlib.sha256(" ".join(colors.values()).encode()).hexdigest()[:16]
     assert digest == saved_digest, f"a saved seed has stopped working:\n{report}"
 
+    assert report.startswith("Palette for seed 7:\n")
+    assert xml.fromstring(sheet).find(SVG + "text").text == "Palette for seed 7"
+
     differences = {}
     for card in xml.fromstring(sheet).findall(SVG + "g")[len(routes):]:
         first, _, second, _, difference, _ = [text.text for text in card.findall(SVG + "text")]
