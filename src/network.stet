@@ -7,9 +7,9 @@ type Name = Text where not key(it).is_empty(), "can't be blank"
 type Minimum = Difference where it >= 0, "can't be negative"
 type RouteEntries = List<RouteEntry> where not it.is_empty(), "needs at least one route"
 
-data RouteEntry { name: Name, stops: List<Name>, locked: Rgb? }
+pub data RouteEntry { name: Name, stops: List<Name>, locked: Rgb? }
 
-data NetworkFile is Json {
+pub data NetworkFile is Json {
   minimum_difference: Minimum,
   routes: RouteEntries,
   crossings: List<(Name, Name)> = [],
@@ -18,17 +18,80 @@ data NetworkFile is Json {
 // Names with the same key are the same name. A stray capital or space mustn't hide a shared stop.
 pub fn key(name: Str) -> Text { unicode.words(unicode.name_key(name)).join(" ") }
 
+// Whether she listed one stop for both routes, or a crossing of them. Routes that share track share
+// its stops.
+pub spec fn NetworkFile.meets(self, first: Int, second: Int) -> Bool {
+  0 <= first < @routes.size
+    and 0 <= second < @routes.size
+    and (@lists_crossing(first, second)
+      or @lists_crossing(second, first)
+      or (any stop in @routes[first].stops { @routes[second].lists_stop(key(stop)) }))
+}
+
+spec fn RouteEntry.lists_stop(self, stop_key: Text) -> Bool {
+  any stop in @stops { key(stop) == stop_key }
+}
+
+spec fn NetworkFile.lists_crossing(self, first: Int, second: Int) -> Bool {
+  any crossing in @crossings {
+    @is_named(first, crossing.0) and @is_named(second, crossing.1)
+  }
+}
+
+spec fn NetworkFile.is_named(self, position: Int, name: Text) -> Bool {
+  0 <= position < @routes.size and key(@routes[position].name) == key(name)
+}
+
+spec fn NetworkFile.has_route(self, name: Text) -> Bool {
+  any position in 0..@routes.size { @is_named(position, name) }
+}
+
+// Whether each route has a name of its own, and each crossing names two of them.
+pub spec fn NetworkFile.is_sound(self) -> Bool { @has_distinct_names() and @has_sound_crossings() }
+
+spec fn NetworkFile.has_distinct_names(self) -> Bool {
+  every second in 0..@routes.size {
+    every first in 0..second { key(@routes[first].name) != key(@routes[second].name) }
+  }
+}
+
+spec fn NetworkFile.has_sound_crossings(self) -> Bool {
+  every crossing in @crossings {
+    @has_route(crossing.0) and @has_route(crossing.1) and key(crossing.0) != key(crossing.1)
+  }
+}
+
+// Whether a network has her minimum, her routes and locks in order, and just the meetings she
+// listed.
+pub spec fn NetworkFile.describes(self, network: Network) -> Bool {
+  network.minimum == @minimum_difference
+    and network.routes.size == @routes.size
+    and (every index, entry in @routes {
+      network.routes[index].name == entry.name and network.routes[index].locked == entry.locked
+    })
+    and (every first in 0..@routes.size {
+      every second in 0..@routes.size { network.meets(first, second) == @meets(first, second) }
+    })
+}
+
 pub type Route {
   pub readonly name: Text,
   pub readonly locked: Rgb?,
   stops: Set<Text>,          // by their keys
   track: Set<(Text, Text)>,  // each two stops in a row, in both directions
 }
+  claim every piece in @track { @stops.has(piece.0) }
 
 fn Route.new(entry: RouteEntry) -> Route {
+  claim result.name == entry.name and result.locked == entry.locked
+  claim every stop in entry.stops { result.stops.has(key(stop)) }
+  claim every stop_key in result.stops { entry.lists_stop(stop_key) }
+
   stops = entry.stops.map(stop => key(stop))
   var track = Set<(Text, Text)>()
   for index in 1..stops.size {
+    invariant every piece in track { stops.has(piece.0) }
+
     (from, to) = (stops[index - 1], stops[index])
     if from == to { continue }
     track.add((from, to))
@@ -58,23 +121,78 @@ pub Mistake is Shown {
 
 // Unknown fields are refused, because a misspelled "locked" would otherwise unlock a color.
 pub fn Network.parse(source: [u8]) -> Network {
-  file = json.decode_strict<NetworkFile>(source)
-  var positions = Map<Text, Int>()
-  for position, entry in file.routes {
-    if positions.has(key(entry.name)) { fail Mistake.repeated_route(entry.name) }
-    positions[key(entry.name)] = position
+  // Every sound file is accepted, and no stop, crossing or lock is lost or made up.
+  claim if succeeds { json.decode_strict<NetworkFile>(source) returns _ }
+  claim if json.decode_strict<NetworkFile>(source) returns file {
+    succeeds == file.is_sound() and (if succeeds { file.describes(result) })
   }
 
+  Network(json.decode_strict<NetworkFile>(source))
+}
+
+fn Network.new(file: NetworkFile) -> Network {
+  claim succeeds == file.is_sound()
+  claim if succeeds { file.describes(result) }
+
+  crossings = file.crossed_positions()
+  routes = file.routes.map(entry => Route.new(entry))
+  Network { minimum: file.minimum_difference, routes, crossings }
+}
+
+fn NetworkFile.crossed_positions(self) -> Set<(Int, Int)> {
+  claim succeeds == @is_sound()
+  claim if succeeds {
+    every first in 0..@routes.size {
+      every second in 0..@routes.size {
+        result.has((first, second)) == @lists_crossing(first, second)
+      }
+    }
+  }
+
+  positions = @positions_by_key()
   var crossings = Set<(Int, Int)>()
-  for (one, other) in file.crossings {
+  for done, (one, other) in @crossings {
+    invariant every crossing in @crossings[..done] {
+      @has_route(crossing.0) and @has_route(crossing.1) and key(crossing.0) != key(crossing.1)
+    }
+
+    invariant every pair in crossings { @lists_crossing(pair.0, pair.1) }
+    invariant every crossing in @crossings[..done] {
+      positions.get(key(crossing.0)) is some(from)
+        and positions.get(key(crossing.1)) is some(to)
+        and crossings.has((from, to))
+    }
+
     first = positions.get(key(one)) else fail Mistake.unknown_route(one)
     second = positions.get(key(other)) else fail Mistake.unknown_route(other)
     if first == second { fail Mistake.crosses_itself(one) }
     crossings.add((first, second))
   }
 
-  routes = file.routes.map(entry => Route.new(entry))
-  Network { minimum: file.minimum_difference, routes, crossings }
+  crossings
+}
+
+fn NetworkFile.positions_by_key(self) -> Map<Text, Int> {
+  claim succeeds == @has_distinct_names()
+  claim if succeeds {
+    (every position, entry in @routes { result.get(key(entry.name)) == position })
+      and (every name_key, position in result {
+        0 <= position < @routes.size and key(@routes[position].name) == name_key
+      })
+  }
+
+  var positions = Map<Text, Int>()
+  for position, entry in @routes {
+    invariant every done in 0..position { positions.get(key(@routes[done].name)) == done }
+    invariant every name_key, done in positions {
+      0 <= done < position and key(@routes[done].name) == name_key
+    }
+
+    if positions.has(key(entry.name)) { fail Mistake.repeated_route(entry.name) }
+    positions[key(entry.name)] = position
+  }
+
+  positions
 }
 
 pub table Contact | phrase: Str {

@@ -30,6 +30,12 @@ test "case, spacing and how an accent was typed don't hide a shared stop" {
   expect contact_of(`"Café Square"`, spelling) == :stop
 }
 
+test "stops with different names aren't taken for one" {
+  other =
+    each(`"Café"`, `"Square"`, `"Café Street"`, `"Square Café"`, `"Cafe Square"`, `"Café Square 2"`)
+  expect contact_of(`"Café Square"`, other) is none
+}
+
 test "locks, names and meetings match a plain model" (sketch: Sketch) {
   network = sketch.network()
   expect network.minimum == Difference(sketch.minimum)
@@ -38,6 +44,7 @@ test "locks, names and meetings match a plain model" (sketch: Sketch) {
     expect network.routes[first].name == "R{first}"
     for second in 0..first {
       expect (network.contact(first, second) is not none) == sketch.meets(first, second)
+      expect (network.contact(first, second) == :track) == sketch.shares_track(first, second)
     }
   }
 }

@@ -35,3 +35,19 @@ pub fn Sketch.meets(self, first: Int, second: Int) -> Bool {
     or @crossed().has((first, second))
     or @crossed().has((second, first))
 }
+
+pub fn Sketch.shares_track(self, first: Int, second: Int) -> Bool {
+  (one, other) = (@routes[first].stops, @routes[second].stops)
+  Stop.all.any(
+    from => Stop.all.any(to => from != to and links(one, from, to) and links(other, from, to))
+  )
+}
+
+fn links(stops: [Stop], from: Stop, to: Stop) -> Bool {
+  for index in 1..stops.size {
+    step = (stops[index - 1], stops[index])
+    if step == (from, to) or step == (to, from) { return true }
+  }
+
+  false
+}
