@@ -23,16 +23,68 @@ pub ConversionError is Shown {
 // far too small to change a channel.
 const tolerance = 1e-9
 
+// Whether Python was sent the candidates, and then its own answer, and these colors came of it.
+spec fn made_round_trip(candidates: [Hls], colors: [Rgb]) -> Bool {
+  any Converter.convert(there, sent) returned :ok(channels) {
+    any Converter.convert(back, resent) returned :ok(returned) {
+      there == :hls_to_rgb
+        and back == :rgb_to_hls
+        and identical(resent, channels[..])
+        and every index, candidate in candidates {
+          index < colors.size
+            and came_back(candidate, sent, returned, 3 * index)
+            and is_rounded(colors[index], channels, 3 * index)
+        }
+    }
+  }
+}
+
+// The specs have their own numbers, so that loosening the code's tolerance would break the proof.
+spec fn came_back(candidate: Hls, sent: [F64], returned: [F64], at: Int) -> Bool {
+  if not (holds(sent, at, candidate) and at + 3 <= returned.size) { return false }
+  hue_gap = (candidate.hue - returned[at]).abs()
+  -1e-9 <= returned[at] <= 1.0 + 1e-9
+    and min(hue_gap, 1.0 - hue_gap) * candidate.saturation <= 1e-9
+    and (candidate.lightness - returned[at + 1]).abs() <= 1e-9
+    and (candidate.saturation - returned[at + 2]).abs() <= 1e-9
+}
+
+spec fn holds(batch: [F64], at: Int, candidate: Hls) -> Bool {
+  0 <= at <= batch.size - 3
+    and identical(batch[at], candidate.hue)
+    and identical(batch[at + 1], candidate.lightness)
+    and identical(batch[at + 2], candidate.saturation)
+}
+
+spec fn is_rounded(rgb: Rgb, channels: [F64], at: Int) -> Bool {
+  0 <= at <= channels.size - 3
+    and is_nearest(rgb.red, channels[at])
+    and is_nearest(rgb.green, channels[at + 1])
+    and is_nearest(rgb.blue, channels[at + 2])
+}
+
+spec fn is_nearest(byte: u8, channel: F64) -> Bool {
+  -1e-9 <= channel <= 1.0 + 1e-9 and (F64(byte) - 255.0 * channel).abs() <= 0.500001
+}
+
 // Returns the candidates' colors, rounded as they would be on the map. A lightness mustn't be 0 or
 // 1, where colorsys may divide by zero.
 pub fn convert(candidates: [Hls]) -> List<Rgb> {
   claim if succeeds { result.size == candidates.size }
+  claim if succeeds { made_round_trip(candidates, result) }
 
   batch = candidates.flat_map(each => [each.hue, each.lightness, each.saturation])
   channels = ask_python(:hls_to_rgb, batch)
   returned = ask_python(:rgb_to_hls, channels)
+  prove every index, candidate in candidates { holds(batch, 3 * index, candidate) }
+
   var converted = List<Rgb>()
   for index, candidate in candidates {
+    invariant every done in 0..index {
+      came_back(candidates[done], batch, returned, 3 * done)
+        and is_rounded(converted[done], channels, 3 * done)
+    }
+
     at = 3 * index
     back = Hls { hue: returned[at], lightness: returned[at + 1], saturation: returned[at + 2] }
     if not is_same_color(candidate, back) { fail ConversionError.no_round_trip }
@@ -50,6 +102,12 @@ fn ask_python(direction: Direction, batch: [F64]) -> List<F64> {
   claim if succeeds { result.size == batch.size }
   claim if succeeds {
     every value in result { -tolerance <= value <= 1.0 + tolerance }
+  }
+
+  claim if succeeds {
+    any Converter.convert(asked, sent) returned :ok(answer) {
+      asked == direction and identical(sent, batch) and identical(answer, result)
+    }
   }
 
   values = match Converter.convert(direction, batch) {
@@ -75,5 +133,8 @@ fn is_same_color(sent: Hls, back: Hls) -> Bool {
 }
 
 fn to_byte(channel: F64) -> u8 {
+  proved require -tolerance <= channel <= 1.0 + tolerance
+  claim is_nearest(result, channel)
+
   u8((channel * 255.0).round().to_int(0, 255) else panic("the channel's range was checked"))
 }

@@ -52,6 +52,13 @@ test "a color that doesn't convert back is refused" {
   expect convert([red]) fails :no_round_trip
 }
 
+test "one such color spoils its batch, wherever it is" {
+  var channels: List<F64> = [1.0, 0.0, 0.0, 1.0, 0.0, 0.0, 1.0, 0.0, 0.0]
+  channels[3 * each(0..3) + 1] = 0.001
+  Converter.convert.answer_next(:ok(channels))
+  expect convert([red, red, red]) fails :no_round_trip
+}
+
 test "a batch of the wrong size is refused" {
   Converter.convert.answer_next(:ok(List.filled(each(0, 2, 4, 6), 0.0)))
   expect convert([red]) fails :wrong_count
