@@ -1,7 +1,9 @@
 # Notes
 
 ## Open questions about the spec
-None.
+- **May a new color be 14.9% light?** The search picks from 15% to 80%, but rounding the channels can
+  take a color to 14.9%, as with #014b2c. It happens in many crowded networks, and always has.
+  Lifting those colors would change the palettes of saved seeds, against rule 4, so they're kept.
 
 ## Rules that must always hold
 1. A color that I locked never changes. The colors that riders know are the locked ones.
@@ -20,8 +22,8 @@ None.
   or a crossing that names an unknown route or the same route twice. A route may have no stops.
 - The minimum has at most two decimal places. Differences are rounded down to two, and a pair that's
   exactly at the minimum meets it.
-- New colors have an HLS lightness from 15% to 80%, so that they show on white and aren't taken for
-  black. A locked color can be anything.
+- New colors are picked with an HLS lightness from 15% to 80%, so that they show on white and aren't
+  taken for black. Once rounded, they're from 14.9% to 80%. A locked color can be anything.
 - Routes that never meet are kept unlike where there's room, but the minimum doesn't apply to them.
 - When the minimum is out of reach, the search keeps the worst pair as far apart as it can, even if
   more pairs then fall a little short.

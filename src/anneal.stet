@@ -5,8 +5,8 @@
 // spoil a palette afterward.
 import math { tau }
 import random { Rng }
-import ./candidates { Hls }
-import ./color { Lab, Rgb }
+import ./candidates { Hls, NewColor }
+import ./color { Lab }
 import ./converter { Converter }
 import ./network { Network }
 import ./palette { Palette }
@@ -25,12 +25,12 @@ const out_of_reach = 125.0
 
 // A route, as the search sees it.
 data Line {
-  route: Int,         // its position in the network
-  meets: List<Bool>,  // for each line
-  origin: Hls?,       // the candidate that its color came from, or none if it's locked
-  favorite: F64?,     // the direction in CIELAB that it leans toward, in radians
-  rgb: Rgb,
-  lab: Lab,
+  route: Int,          // its position in the network
+  meets: List<Bool>,   // for each line
+  origin: Hls?,        // the candidate that its color came from, or none if it's locked
+  favorite: F64?,      // the direction in CIELAB that it leans toward, in radians
+  proposed: NewColor,  // unused if it's locked
+  lab: Lab,            // its locked or proposed color
 }
 
 type Search { target: F64, lines: List<Line>, rng: Rng }
@@ -47,7 +47,7 @@ pub fn propose(network: Network, seed: u64, rounds: Size = usual_rounds) -> Pale
     search.anneal(rounds)
   }
 
-  Palette(network, search.lines.sorted_by(line => line.route).map(line => line.rgb))
+  Palette(network, search.lines.sorted_by(line => line.route).map(line => line.proposed))
 }
 
 // Heats and cools the lines, and leaves them at the best palette that they had along the way.
@@ -70,16 +70,16 @@ fn Search.new(map: Network, seed: u64) -> Search {
     .filled_by(map.routes.size, index => index)
     .sorted_by(index => network.key(map.routes[index].name))
   starts = order.map(_ => anywhere(edit rng))
-  start_colors = candidates.convert(starts)
+  start_colors = candidates.new_colors(starts)
   for index, route in order {
     locked = map.routes[route].locked
-    rgb = locked else start_colors[index]
+    rgb = locked else start_colors[index].rgb
     lines.push(Line {
       route,
       meets: order.map(other => map.contact(route, other) is not none),
       origin: if locked is none { starts[index] } else { none },
       favorite: tau * rng.float(),
-      rgb,
+      proposed: start_colors[index],
       lab: rgb.lab(),
     })
   }
@@ -95,18 +95,18 @@ fn Search.run_round(edit self, temperature: F64) {
     for _ in 0..candidates_per_route { batch.push(candidate_after(origin, edit @rng)) }
   }
 
-  converted = candidates.convert(batch)
+  converted = candidates.new_colors(batch)
   for turn, index in movable {
     var cost = @line_cost(index, @lines[index].lab, F64.infinity())
     for at in turn * candidates_per_route..(turn + 1) * candidates_per_route {
       // Metropolis's rule. Drawing the limit first lets a hopeless candidate be dropped early.
       limit = cost - temperature * (1.0 - @rng.float()).ln()
-      lab = converted[at].lab()
+      lab = converted[at].rgb.lab()
       new_cost = @line_cost(index, lab, limit)
       if new_cost > limit { continue }
       cost = new_cost
       edit line = @lines[index]
-      (line.origin, line.rgb, line.lab) = (batch[at], converted[at], lab)
+      (line.origin, line.proposed, line.lab) = (batch[at], converted[at], lab)
     }
   }
 }

@@ -1,5 +1,6 @@
 import codec
 import sha256
+import ./color { Rgb }
 import ./sketches { RouteSketch, Sketch }
 
 // Routes that all meet at one stop, in the given order. The names that begin with # are locked.
@@ -73,6 +74,23 @@ test "the order of the routes in the file doesn't matter" {
   names: List<Text> = ["B", "#00aa00", "A", "C"]
   expect propose(hub(names, 20), 7, 20).colors
     == propose(hub(names.reversed(), 20), 7, 20).colors.reversed()
+}
+
+test "every candidate has a lightness from 15% to 80%, and they use all of that" (seed: u64) {
+  var rng = random.new(seed), candidate = anywhere(edit rng), seen = List<F64>()
+  for _ in 0..5000 {
+    candidate = candidate_after(candidate, edit rng)
+    expect 0.0 <= candidate.hue <= 1.0 and 0.0 <= candidate.saturation <= 1.0
+    expect 0.15 <= candidate.lightness <= 0.8
+    seen.push(candidate.lightness)
+  }
+
+  expect seen.any(lightness => lightness < 0.16) and seen.any(lightness => lightness > 0.79)
+}
+
+// The first of these is 14.9% light, and the second is 80%. See the open question in NOTES.md.
+test "a saved seed whose colors are at both limits of lightness still gives them" {
+  expect "{propose(hub(numbered(3), 60), 1).colors}" == "[#014b2c, #99c3ff, #860454]"
 }
 
 test "a wrong answer from Python ends the search" {

@@ -5,7 +5,17 @@ import ./converter { Converter, Direction }
 
 pub data Hls { hue: F64, lightness: F64, saturation: F64 }
 
-pub type ConversionError = no_answer | raised(Text) | wrong_count | out_of_range | no_round_trip
+// A color that a new route may have. Only `new_colors` makes one, so none can skip its checks.
+pub type NewColor { pub readonly rgb: Rgb }
+  claim @rgb.is_legible()
+
+pub type ConversionError =
+  | no_answer
+  | raised(Text)
+  | wrong_count
+  | out_of_range
+  | no_round_trip
+  | illegible
 
 pub ConversionError is Shown {
   fn text(self) -> Text {
@@ -15,6 +25,7 @@ pub ConversionError is Shown {
       :wrong_count => "it returned the wrong number of values"
       :out_of_range => "it returned a value that isn't from 0 to 1"
       :no_round_trip => "a color didn't convert back to what it came from"
+      :illegible => "it returned a color that's too dark or too pale"
     }
   }
 }
@@ -67,9 +78,30 @@ spec fn is_nearest(byte: u8, channel: F64) -> Bool {
   -1e-9 <= channel <= 1.0 + 1e-9 and (F64(byte) - 255.0 * channel).abs() <= 0.500001
 }
 
+// Converts candidates whose lightness is from 15% to 80%. Python runs both ways of a round trip, so
+// passing that doesn't show that a color has the lightness that was asked for.
+pub fn new_colors(candidates: [Hls]) -> List<NewColor> {
+  claim if succeeds { result.size == candidates.size }
+  claim if succeeds { made_round_trip(candidates, result.map(each => each.rgb)) }
+
+  convert(candidates).map(rgb => {
+    if not is_within_lightness(rgb) { fail ConversionError.illegible }
+    NewColor { rgb }
+  })
+}
+
+// 15% and 80% make these two channels add up to 76.5 and 408, before they're rounded.
+fn is_within_lightness(rgb: Rgb) -> Bool {
+  claim result == rgb.is_legible()
+
+  highest = max(rgb.red, max(rgb.green, rgb.blue))
+  lowest = min(rgb.red, min(rgb.green, rgb.blue))
+  76 <= Int(highest) + lowest <= 408
+}
+
 // Returns the candidates' colors, rounded as they would be on the map. A lightness mustn't be 0 or
 // 1, where colorsys may divide by zero.
-pub fn convert(candidates: [Hls]) -> List<Rgb> {
+fn convert(candidates: [Hls]) -> List<Rgb> {
   claim if succeeds { result.size == candidates.size }
   claim if succeeds { made_round_trip(candidates, result) }
 

@@ -59,6 +59,33 @@ test "one such color spoils its batch, wherever it is" {
   expect convert([red, red, red]) fails :no_round_trip
 }
 
+test "candidates at either limit of lightness make new colors" {
+  var batch = List<Hls>()
+  for hue in 0..=60 {
+    for saturation in 0..=100 {
+      for lightness in [0.15, 0.8 - 1e-12] {
+        batch.push(Hls { hue: F64(hue) / 60.0, lightness, saturation: F64(saturation) / 100.0 })
+      }
+    }
+  }
+
+  expect new_colors(batch).map(each => each.rgb) == convert(batch)
+}
+
+// Both channels are halves here, and round up. A random candidate has no real chance of being one.
+test "a tie that would round to over 80% is refused" {
+  tie = Hls { hue: 0.0, lightness: 0.8, saturation: 0.5 }
+  expect "{convert([tie])[0]}" == "#e6b3b3"
+  expect new_colors([tie]) fails :illegible
+}
+
+test "a color that's too dark or too pale is refused, even if Python says it converts back" {
+  (highest, lowest) = each((0.0, 0.0), (75.0, 0.0), (255.0, 154.0), (255.0, 255.0))
+  Converter.convert.answer_next(:ok([lowest / 255.0, highest / 255.0, lowest / 255.0]))
+  Converter.convert.answer_next(:ok([red.hue, red.lightness, red.saturation]))
+  expect new_colors([red]) fails :illegible
+}
+
 test "a batch of the wrong size is refused" {
   Converter.convert.answer_next(:ok(List.filled(each(0, 2, 4, 6), 0.0)))
   expect convert([red]) fails :wrong_count

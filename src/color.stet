@@ -18,6 +18,14 @@ pub Rgb is FromText {
   }
 }
 
+// Whether its HLS lightness, which is the mean of its highest and lowest channels, is from 14.9% to
+// 80%. That's what the search's 15% to 80% comes to, once the channels are rounded.
+pub spec fn Rgb.is_legible(self) -> Bool {
+  highest = Int(max(@red, max(@green, @blue)))
+  lowest = Int(min(@red, min(@green, @blue)))
+  149 * 2 * 255 <= 1000 * (highest + lowest) <= 800 * 2 * 255
+}
+
 // A CIEDE2000 difference. About 1 is just noticeable, and black is 100 from white.
 pub type Difference = Decimal(2)
 

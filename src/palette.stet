@@ -1,5 +1,6 @@
 // A color for every route, and which pairs of them fall short. The search only proposes colors, so
 // the rules here hold whatever it does.
+import ./candidates { NewColor }
 import ./color { Difference, Rgb }
 import ./network { Contact, Network }
 
@@ -9,13 +10,21 @@ pub type Palette { pub readonly network: Network, pub readonly colors: List<Rgb>
   claim every index, route in @network.routes {
     if route.locked is some(locked) { @colors[index] == locked }
   }
+  // A new color shows on white, and isn't taken for black.
+  claim every index, route in @network.routes {
+    if route.locked is none { @colors[index].is_legible() }
+  }
 
 // Gives each route its proposed color, unless it's locked.
-pub fn Palette.new(network: Network, proposed: [Rgb]) -> Palette {
+pub fn Palette.new(network: Network, proposed: [NewColor]) -> Palette {
   require proposed.size == network.routes.size
   claim identical(result.network, network)
+  claim every index, route in network.routes {
+    if route.locked is none { result.colors[index] == proposed[index].rgb }
+  }
 
-  colors = List.filled_by(proposed.size, index => network.routes[index].locked else proposed[index])
+  colors =
+    List.filled_by(proposed.size, index => network.routes[index].locked else proposed[index].rgb)
   Palette { network, colors }
 }
 

@@ -1,28 +1,36 @@
-import ./sketches { Sketch }
+import ./sketches { Sketch, gray }
 
-const black = Rgb { red: 0, green: 0, blue: 0 }
-const white = Rgb { red: 255, green: 255, blue: 255 }
+const black = "#000000"
+const white = "#ffffff"
 
-fn two_routes(minimum: Str) -> Network {
-  routes = `[{"name": "A", "stops": ["x"]}, {"name": "B", "stops": ["x"]}]`
-  Network.parse("\{\"minimum_difference\": {minimum}, \"routes\": {routes}}")
+fn two_routes(minimum: Str, first: Str, second: Str) -> Palette {
+  source = """
+    \{"minimum_difference": {minimum}, "routes": [
+      \{"name": "A", "stops": ["x"], "locked": "{first}"},
+      \{"name": "B", "stops": ["x"], "locked": "{second}"}]}
+    """
+
+  Palette(Network.parse(source), [gray(), gray()])
 }
 
 test "a pair that's exactly at the minimum meets it" {
-  expect Palette(two_routes("100"), [black, white]).compare().short.is_empty()
-  expect Palette(two_routes("0"), [black, black]).compare().short.is_empty()
-  expect Palette(two_routes("100.01"), [black, white]).compare().short
+  expect two_routes("100", black, white).compare().short.is_empty()
+  expect two_routes("0", black, black).compare().short.is_empty()
+  expect two_routes("100.01", black, white).compare().short
     == [Pair { first: 0, second: 1, contact: :stop, difference: 100 }]
 }
 
-test "locks hold, and each pair is in the right list once" (sketch: Sketch, proposed: [Rgb; 5]) {
+test "locks hold, and each pair is in the right list once" (
+  sketch: Sketch,
+  proposed: [NewColor; 5],
+) {
   count = sketch.routes.size
   palette = Palette(sketch.network(), proposed[..count])
   Comparison { short, enough, apart } = palette.compare()
   expect short.size + enough.size + apart.size == count * (count - 1) / 2
   expect [short, enough, apart].all(pairs => pairs.map(pair => pair.difference).is_sorted())
   for second, route in sketch.routes {
-    expect palette.colors[second] == (route.locked else proposed[second])
+    expect palette.colors[second] == (route.locked else proposed[second].rgb)
     for first in 0..second {
       distance = color.ciede2000(palette.colors[first].lab(), palette.colors[second].lab())
       list = if not sketch.meets(first, second) {

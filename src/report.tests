@@ -1,11 +1,8 @@
-import ./color { Rgb }
 import ./network { Network }
-import ./sketches { Sketch }
-
-const gray = Rgb { red: 99, green: 99, blue: 99 }
+import ./sketches { Sketch, gray }
 
 test "every pair that falls short is listed, however many there are" (sketch: Sketch) {
-  palette = Palette(sketch.network(), List.filled(sketch.routes.size, gray))
+  palette = Palette(sketch.network(), List.filled(sketch.routes.size, gray()))
   comparison = palette.compare()
   listed = write(palette, comparison, 1).cut_text("Falling short:\n").1?.cut_text("\n\n").0 else ""
   expect listed.trim().lines().size == comparison.short.size
@@ -16,7 +13,7 @@ test "every pair that falls short is listed, however many there are" (sketch: Sk
 
 test "a lone route has no pairs, and its name can't control the terminal" {
   source = `{"minimum_difference": 20, "routes": [{"name": "A\u001b[2J\nB", "stops": []}]}`
-  palette = Palette(Network.parse(source), [gray])
+  palette = Palette(Network.parse(source), [gray()])
   expect write(palette, palette.compare(), 4)
     == "Palette for seed 4:\nA\u{fffd}[2J\u{fffd}B  #636363  new\n\nNo routes meet.\n"
 }

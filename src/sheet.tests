@@ -1,11 +1,12 @@
+import ./candidates { NewColor }
 import ./network { Network }
-import ./sketches { Sketch }
+import ./sketches { Sketch, gray }
 
 fn drawn(palette: Palette) -> Text { draw(palette, palette.compare(), 1) }
 
 test "the sheet has each route, then each meeting pair side by side" (
   sketch: Sketch,
-  proposed: [Rgb; 5],
+  proposed: [NewColor; 5],
 ) {
   palette = Palette(sketch.network(), proposed[..sketch.routes.size])
   comparison = palette.compare()
@@ -31,5 +32,5 @@ test "the sheet has each route, then each meeting pair side by side" (
 
 test "a route's name can't break the picture" {
   source = `{"minimum_difference": 20, "routes": [{"name": "<b>&\u0001", "stops": []}]}`
-  expect drawn(Palette(Network.parse(source), [ink])).contains(">&lt;b&gt;&amp;\u{fffd}<")
+  expect drawn(Palette(Network.parse(source), [gray()])).contains(">&lt;b&gt;&amp;\u{fffd}<")
 }

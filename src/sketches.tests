@@ -1,4 +1,5 @@
 // Small generated networks, with so few stops that their routes often meet.
+import ./candidates { Hls, NewColor }
 import ./color { Difference, Rgb }
 import ./network { Network }
 
@@ -28,6 +29,10 @@ pub fn Sketch.json(self) -> Text {
 }
 
 pub fn Sketch.network(self) -> Network { Network.parse(@json()) }
+
+pub fn gray() -> NewColor {
+  candidates.new_colors([Hls { hue: 0.0, lightness: 99.0 / 255.0, saturation: 0.0 }])[0]
+}
 
 // This is written from the spec's words, and shares nothing with the program.
 pub fn Sketch.meets(self, first: Int, second: Int) -> Bool {

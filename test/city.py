@@ -1,5 +1,6 @@
 #!/usr/bin/env python3
 """Runs the built program on a city of 40 routes, and checks what it prints and draws."""
+import colorsys
 import hashlib
 import itertools
 import json
@@ -40,6 +41,9 @@ def check(minimum, expected_code, saved_digest):
     assert code == expected_code, report
     colors = dict(line.split()[:2] for line in report.splitlines()[1:1 + len(routes)])
     assert list(colors.values())[:len(LOCKS)] == LOCKS
+    for color in list(colors.values())[len(LOCKS):]:
+        _, lightness, _ = colorsys.rgb_to_hls(*(byte / 255 for byte in bytes.fromhex(color[1:])))
+        assert 14.9 <= round(100 * lightness, 2) <= 80, color
     digest = hashlib.sha256(" ".join(colors.values()).encode()).hexdigest()[:16]
     assert digest == saved_digest, f"a saved seed has stopped working:\n{report}"
 
