@@ -8,13 +8,18 @@ const closest_meeting = 5
 const closest_apart = 3
 
 pub fn write(palette: Palette, comparison: Comparison, seed: u64) -> Text {
-  var routes = List<List<Text>>()
-  for index, route in palette.network.routes {
-    routes.push([route.name, "{palette.colors[index]}", status(route)])
-  }
+  // It begins with the seed, each route's color, the verdict and then every pair that falls short.
+  claim result.starts_with(
+    "Palette for seed {seed}:\n{route_table(palette)}\n{verdict(palette, comparison)}\n"
+      + if comparison.short.is_empty() {
+        ""
+      } else {
+        "\nFalling short:\n{pair_table(palette, comparison.short)}"
+      }
+  )
 
   next = if comparison.short.is_empty() { "Most" } else { "Next most" }
-  "Palette for seed {seed}:\n{unicode.format_table(routes, [])}\n{verdict(palette, comparison)}\n"
+  "Palette for seed {seed}:\n{route_table(palette)}\n{verdict(palette, comparison)}\n"
     + section("Falling short", palette, comparison.short)
     + section(
       "{next} likely to be confused",
@@ -33,6 +38,10 @@ pub fn status(route: Route) -> Str {
 }
 
 pub fn verdict(palette: Palette, comparison: Comparison) -> Text {
+  // It says that the minimum is not met exactly when a pair falls short.
+  claim result.starts_with("The minimum difference of {palette.network.minimum} is NOT met")
+    == not comparison.short.is_empty()
+
   meeting = comparison.short.size + comparison.enough.size
   if meeting == 0 { return "No routes meet." }
   outcome = if comparison.short.is_empty() { "met" } else { "NOT met" }
@@ -51,11 +60,45 @@ pub fn remark(palette: Palette, pair: Pair) -> Text {
 
 fn section(title: Str, palette: Palette, pairs: [Pair]) -> Text {
   if pairs.is_empty() { return "" }
+  "\n{title}:\n{pair_table(palette, pairs)}"
+}
+
+fn route_table(palette: Palette) -> Text {
+  // Each route has a row, with its name and its color.
+  claim any unicode.format_table(rows, _) returned table {
+    table == result
+      and rows.size == palette.colors.size
+      and every index, route in palette.network.routes {
+        rows[index].size == 3
+          and rows[index][0] == route.name
+          and rows[index][1] == "{palette.colors[index]}"
+      }
+  }
+
+  var rows = List<List<Text>>()
+  for index, route in palette.network.routes {
+    rows.push([route.name, "{palette.colors[index]}", status(route)])
+  }
+
+  unicode.format_table(rows, [])
+}
+
+fn pair_table(palette: Palette, pairs: [Pair]) -> Text {
+  // Each pair has a row, with its difference and the names of its routes.
+  claim any unicode.format_table(rows, _) returned table {
+    table == result and rows.size == pairs.size and every index, pair in pairs {
+      rows[index].size == 4
+        and rows[index][0] == "{pair.difference}"
+        and palette.network.routes.get(pair.first)?.name == rows[index][1]
+        and palette.network.routes.get(pair.second)?.name == rows[index][2]
+    }
+  }
+
   var rows = List<List<Text>>()
   for pair in pairs {
     (first, second) = (palette.network.routes[pair.first], palette.network.routes[pair.second])
     rows.push(["{pair.difference}", first.name, second.name, remark(palette, pair)])
   }
 
-  "\n{title}:\n{unicode.format_table(rows, [:right])}"
+  unicode.format_table(rows, [:right])
 }
