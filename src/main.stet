@@ -1,9 +1,11 @@
 // linecolors NETWORK [--seed N] [--sheet FILE]
 import cli
 import io
+import json
 import system
 import ./anneal
-import ./network { Network }
+import ./network { Network, NetworkFile }
+import ./palette { Palette }
 import ./report
 import ./sheet
 
@@ -25,7 +27,53 @@ table Status  | exit_code: u8 {
 
 data Failure { status: Status, message: Text }
 
+// Whether this network is the one that the file held when it was read.
+spec fn was_read(file: cli.File, map: Network) -> Bool {
+  any io.read(path, _) returned source {
+    path == file.path()
+      and json.decode_strict<NetworkFile>(source) returns listed
+      and listed.describes(map)
+  }
+}
+
+// Whether the usual search, given her file and her seed, proposed this palette.
+spec fn was_proposed(options: Options, palette: Palette) -> Bool {
+  was_read(options.network, palette.network)
+    and any anneal.propose(_, seed, rounds) returned proposed {
+      seed == options.seed and rounds == anneal.usual_rounds and identical(proposed, palette)
+    }
+}
+
+// Whether that palette's report was all that was printed, any sheet that she asked for was saved,
+// and the exit code says whether the palette meets her minimum.
+spec fn was_reported(options: Options, exit_code: u8) -> Bool {
+  any anneal.propose returned palette {
+    was_proposed(options, palette)
+      and io.printed() == report.write(palette, palette.compare(), options.seed).bytes
+      and (options.sheet is none or io.save returned _)
+      and exit_code == if palette.meets_minimum() { 0 } else { 1 }
+  }
+}
+
+// Nothing is saved but the sheet that she asked for, which is drawn from that palette and her seed,
+// and only once its file is known not to be the network.
+claim never uses files except [files.read, io.save]
+
+claim before io.save(path, picture, _) {
+  any cli.read<Options> returned options {
+    options.sheet is some(file)
+      and path == file.path()
+      and io.is_same_file(path, options.network.path()) returned false
+      and any anneal.propose returned palette {
+        was_proposed(options, palette)
+          and picture == sheet.draw(palette, palette.compare(), options.seed).bytes
+      }
+  }
+}
+
 fn read_network(file: cli.File) -> Network {
+  claim if succeeds { was_read(file, result) }
+
   source = io.read(file.path()) catch e { fail Failure { status: :bad_input, message: "{e}" } }
   Network.parse(source) catch e { fail Failure { status: :bad_input, message: "{file}: {e}" } }
 }
@@ -42,6 +90,11 @@ fn check_sheet_is_not_network(options: Options) {
 }
 
 fn run(options: Options) -> Status {
+  claim if succeeds { was_reported(options, result.exit_code) }
+
+  // A failure never has the exit code of a finished run.
+  claim if fails Failure { status: :minimum_met | :falls_short, .. } { false }
+
   map = read_network(options.network)
   check_sheet_is_not_network(options)
   palette = anneal.propose(map, options.seed) catch e {
@@ -63,6 +116,15 @@ fn run(options: Options) -> Status {
 }
 
 fn main() -> u8 {
+  // Once the command line is understood, a code of 0 or 1 vouches for all that she was given.
+  claim if result <= 1 {
+    cli.read<Options> failed _
+      or any cli.read<Options> returned options { was_reported(options, result) }
+  }
+
+  // There's one palette, so the report and the sheet can't be of different ones.
+  claim cli.read<Options>.calls.size <= 1 and anneal.propose.calls.size <= 1
+
   options = cli.read<Options>("linecolors") catch e { return cli.report(e) }
   status = run(options) catch failure {
     return io.report(

@@ -64,6 +64,17 @@ fn Palette.pairs(self) -> List<Pair> {
   pairs
 }
 
+// Whether all routes that meet differ by at least the minimum.
+pub spec fn Palette.meets_minimum(self) -> Bool {
+  every second in 0..@colors.size {
+    every first in 0..second {
+      if @network.meets(first, second) {
+        color.difference(@colors[first], @colors[second]) >= @network.minimum
+      }
+    }
+  }
+}
+
 // Every pair of routes is in one of these lists, and each list has its most alike pair first.
 pub data Comparison {
   short: List<Pair>,   // they meet, and differ by less than the minimum
@@ -87,6 +98,8 @@ pub fn Palette.compare(self) -> Comparison {
       and @network.meets(pair.first, pair.second)
       and pair.difference < @network.minimum
   }
+
+  claim result.short.is_empty() == @meets_minimum()
 
   pairs = @pairs().sorted_by(pair => pair.difference)
   Comparison {
