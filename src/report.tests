@@ -1,3 +1,5 @@
+import ./candidates { NewColor }
+import ./color
 import ./network { Network }
 import ./sketches { Sketch, gray }
 
@@ -8,6 +10,30 @@ test "every pair that falls short is listed, however many there are" (sketch: Sk
   expect listed.trim().lines().size == comparison.short.size
   for index, pair in comparison.short {
     expect listed.lines()[index].contains("{pair.difference}  R{pair.first}  R{pair.second}")
+  }
+}
+
+test "the verdict counts the pairs as a plain model does" (
+  sketch: Sketch,
+  proposed: [NewColor; 5],
+) {
+  palette = Palette(sketch.network(), proposed[..sketch.routes.size])
+  var meeting = 0, short = 0
+  for second, later in palette.colors {
+    for first, earlier in palette.colors[..second] {
+      if not sketch.meets(first, second) { continue }
+      meeting += 1
+      if color.ciede2000(earlier.lab(), later.lab()) < F64(sketch.minimum) { short += 1 }
+    }
+  }
+
+  said = verdict(palette, palette.compare())
+  if meeting == 0 {
+    expect said == "No routes meet."
+  } else if short == 0 {
+    expect said.contains(" is met by {meeting} of {meeting} pair")
+  } else {
+    expect said.contains(" is NOT met by {short} of {meeting} pair")
   }
 }
 
