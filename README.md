@@ -44,20 +44,44 @@ Three new routes take under a second, a hundred about 15 seconds, and three hund
 A search that falls short tries once more, which doubles that.
 
 ## What's proved
-These start from the network as it was read, and hold whatever the search or Python comes up with.
-- A palette gives every locked route its locked color.
-- Any two routes that meet differ by at least the minimum in their final, rounded colors, or else
-  they're among the pairs that fall short. No other pair is among those.
+These hold whatever the search or Python comes up with.
+- **Your file.** Once its JSON is decoded, it's accepted unless two routes have one name, or a
+  crossing doesn't name two different routes. The network has your minimum and each route's name and
+  lock. Two routes meet exactly if you listed a stop for both, or a crossing of them.
+- **Locks.** A palette gives every locked route its locked color.
+- **The minimum.** Any two routes that meet differ by at least the minimum in their final, rounded
+  colors, or else they're among the pairs that fall short. No other pair is among those.
+- **The report** begins with your seed, a row with each route's color, the verdict, and a row for
+  each pair that falls short. The verdict says "NOT met" exactly if there is one.
+- **The exit code.** If a valid command line, other than `--help`, ends with 0 or 1, then the report
+  was printed, and any sheet was saved, for the palette that came of your file and your seed. It's 0
+  exactly if that palette meets the minimum.
+- **The sheet** is the only thing that's saved. The code that draws it is given the report's palette
+  and seed. It's saved only after the system has said that its file isn't the network.
 
 ## What's checked on every run
-Python's colorsys runs in a sandbox, with no access to your files or the network. Each batch that it
-converts has to have the right size, be in range and convert back, or the run stops with no palette.
+Python's colorsys runs in a sandbox, with no access to your files or the network. If one of these
+checks fails, the run stops with no palette.
+- Each batch has the right size, is in range and converts back.
+- Each new color, once rounded, has an HLS lightness from 14.9% to 80%. The search picks from 15%,
+  and rounding can take off the last tenth.
+
+It's proved that a converted color is returned only if it passed them, and the compiler lets no other
+color be given to a new route. Python runs both ways of the round trip, so that isn't a proof that it
+converts correctly.
 
 ## What's only tested
-- Reading the file, which includes its locks and matching the names of stops and routes.
+The proofs stop at these, and take them as they are.
+- Decoding the JSON, reading and writing a color as hex, and which spellings count as the same name.
 - The difference measure, against published values.
+- Whether two routes that meet are said to share track, share a stop or cross.
+- How the report's rows are laid out, the counts in its verdict, and its lists of pairs that don't
+  fall short.
+- What the sheet shows, which includes its seed, its colors and each pair that meets.
+
+So are these.
+- That a run with a good file ends with a palette, and that colorsys agrees with CSS's formula.
 - That the search finds a good palette. It may fall short where a palette exists, so try other seeds.
 - That the same network and seed give the same palette. The compiler does keep the search from using
-  the clock, or any random numbers but the seed's.
-- That the report, the sheet and the exit code show what was found, and that the sheet never
-  replaces the network file.
+  the clock, or any random numbers but the seed's. Tests pin saved palettes from both the first
+  search and the second, for up to 40 routes.
