@@ -92,6 +92,31 @@ test "a pair that falls short is named, and the exit code is 1" with scenarios {
   })
 }
 
+test "a clash is reported though its stop was typed in two ways" with scenarios {
+  (one, other) = each(
+    ("Kadıköy", "KADIKÖY"),
+    ("Şişli", "ŞİŞLİ"),
+    ("Σύνταγμα", "ΣΥΝΤΑΓΜΑ"),
+    ("St. Paul", "St.Paul"),
+    ("King's Cross", "King’s Cross"),
+    ("Times Sq–42 St", "Times Sq - 42 St"),
+    ("新宿3丁目", "新宿３丁目"),
+    ("Central", "Central\u{200b}"),
+  )
+
+  source = """
+    \{"minimum_difference": 20, "routes": [
+      \{"name": "A", "locked": "#ff0000", "stops": ["{one}"]},
+      \{"name": "B", "locked": "#ff0000", "stops": ["{other}"]}]}
+    """
+
+  with_tool(() => {
+    write_file("typed", source)
+    outcome = run_command("typed")
+    expect outcome.exit_code == 1 and outcome.stdout.contains("0.00  A  B  share a stop")
+  })
+}
+
 fn refusal(message: Str) -> CommandResult {
   CommandResult { exit_code: 2, stderr: "linecolors: {message}\n" }
 }
