@@ -1,3 +1,4 @@
+import unicode
 import ./sketches { Sketch }
 
 fn with_routes(routes: Str, crossings: Str = "") -> Network {
@@ -34,6 +35,102 @@ test "stops with different names aren't taken for one" {
   other =
     each(`"Café"`, `"Square"`, `"Café Street"`, `"Square Café"`, `"Cafe Square"`, `"Café Square 2"`)
   expect contact_of(`"Café Square"`, other) is none
+}
+
+fn is_one_stop(first: Str, second: Str) -> Bool {
+  contact_of(json.quote(first), json.quote(second)) == :stop
+}
+
+// Each row has ways to type one part of a name, and no row reads like another.
+const parts: List<List<Text>> = [
+  ["Straße", "STRASSE", "strasse"],
+  ["Café", "CAFÉ", "Cafe\u{301}"],
+  ["Cafe", "CAFE", "Ｃａｆｅ"],
+  ["Işık", "IŞIK", "ışık"],
+  ["İzmir", "İZMİR", "izmir", "I\u{307}zmir"],
+  ["Żary", "ŻARY"],
+  ["Zary", "ZARY"],
+  ["Μάιος", "ΜΑΪΟΣ", "μάιος"],
+  ["Мой", "МОЙ"],
+  ["Мои", "МОИ"],
+  ["バス", "ﾊﾞｽ", "ハ\u{3099}ス"],
+  ["ハス", "ﾊｽ"],
+  ["'", "’", "‘", "ʼ", "´", "`", "＇"],
+  ["-", "‐", "‑", "–", "—", "−"],
+  ["No3.", "no 3 .", "NO３．"],
+]
+
+const gaps: List<Text> = [
+  "",
+  " ",
+  "  ",
+  "\t",
+  "\u{a0}",
+  "\u{3000}",
+  "\u{ad}",
+  "\u{200b}",
+  "\u{200f}",
+]
+
+data TypedPart { row: u8, way: u8, gap: u8 }
+type TypedName = List<TypedPart> where 1 <= it.size <= 4
+
+fn rows(name: TypedName) -> List<Int> { name.map(part => Int(part.row) % parts.size) }
+
+// Each `retyping` gives another way to type the same name.
+fn typed(name: TypedName, retyping: u8) -> Text {
+  pieces = name.map(part => {
+    ways = parts[Int(part.row) % parts.size]
+    gaps[(Int(part.gap) + retyping) % gaps.size] + ways[(Int(part.way) + retyping) % ways.size]
+  })
+
+  pieces.join("")
+}
+
+test "two stops are one exactly if their names read the same" (
+  name: TypedName,
+  other: TypedName,
+  retyping: u8,
+) {
+  expect is_one_stop(typed(name, 0), typed(name, retyping))
+  expect is_one_stop(typed(name, 0), typed(other, 0)) == (rows(name) == rows(other))
+}
+
+test "no two parts of a name are taken for one" {
+  for row, ways in parts {
+    for other in parts[..row] { expect not is_one_stop(ways[0], other[0]) }
+  }
+}
+
+// Returns the characters that have a Unicode property.
+fn characters(property: Str) -> List<Char> {
+  ranges = unicode.property_ranges(property) else panic("that's a property")
+  var found = List<Char>()
+  for range in ranges.chunks(2) {
+    for code in range[0]..=range[1] { found.push(Char.of(u32(code)) else continue) }
+  }
+
+  found
+}
+
+test "no letter's case hides a shared stop, in any alphabet" {
+  for letter in characters("Cased_Letter") {
+    expect is_one_stop("{letter}", unicode.upper("{letter}"))
+    expect is_one_stop("{letter}", unicode.lower("{letter}"))
+    expect is_one_stop("{letter}", unicode.nfd("{letter}"))
+  }
+}
+
+test "no space or invisible character hides a shared stop, or passes for a name" {
+  for unseen in characters(each("White_Space", "Default_Ignorable_Code_Point")) {
+    expect is_one_stop("Northgate", "{unseen}North{unseen}gate{unseen}")
+    expect contact_of(json.quote("{unseen}"), "") fails json.Error { .. }
+  }
+}
+
+test "a space between two numbers still tells stops apart" {
+  expect not is_one_stop("Bay 1 12", each("Bay 11 2", "Bay 112"))
+  expect is_one_stop("Bay 1 12", each("Bay1  12", "Bay １\u{3000}１２", "Bay 1 1\u{200e}2"))
 }
 
 test "locks, names and meetings match a plain model" (sketch: Sketch) {
