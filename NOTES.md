@@ -16,7 +16,11 @@
 6. The swatch sheet shows the same colors as the report, and never replaces my network file.
 
 ## Other rules
-- Names of routes and stops match whatever their case or spacing, or how an accent was typed.
+- Names of stops match whatever their case or spacing, or how an accent, an apostrophe, a dash or a
+  wide character was typed. Invisible characters are ignored. A space between two numbers counts,
+  and so do accents, except those that Greek drops in capitals. Turkish ı and i count as one letter.
+- Names of routes match whatever their case, the number of spaces between their words, or how an
+  accent was typed. So "A 1" and "A1" are two routes, and so are the Turkish "İ" and "I".
 - Routes share track if they have the same two stops in a row, in either direction.
 - A file is refused if it has an unknown field, no routes, a blank name, two routes with one name,
   or a crossing that names an unknown route or the same route twice. A route may have no stops.

@@ -10,6 +10,7 @@ import ./color { Lab }
 import ./converter { Converter }
 import ./network { Network }
 import ./palette { Palette }
+import ./spelling
 
 pub const usual_rounds = 800
 const candidates_per_route = 12
@@ -68,7 +69,7 @@ fn Search.new(map: Network, seed: u64) -> Search {
   var rng = random.new(seed), lines = List<Line>()
   order = List
     .filled_by(map.routes.size, index => index)
-    .sorted_by(index => network.key(map.routes[index].name))
+    .sorted_by(index => spelling.route_key(map.routes[index].name))
   starts = order.map(_ => anywhere(edit rng))
   start_colors = candidates.new_colors(starts)
   for index, route in order {

@@ -55,6 +55,12 @@ test "short searches give the palettes that they always have" {
   expect codec.hex(sha256.sha256("{palettes}")[..8]) == saved_digest
 }
 
+// As stops, some of these names would be one, and the rest would be in another order.
+test "routes whose names are nearly alike keep their saved palette" {
+  expect "{propose(hub(["A1", "A 2", "A 1", "İ", "I"], 20), 1).colors}"
+    == "[#2eceaf, #853800, #cf7dff, #ff9f8a, #9d0153]"
+}
+
 test "another seed gives another palette" {
   expect propose(hub(numbered(3), 20), 1, 20).colors != propose(hub(numbered(3), 20), 2, 20).colors
 }

@@ -1,9 +1,9 @@
 // The designer's network: her routes, which of them meet, and how different those have to look.
 import json { Json }
-import unicode
 import ./color { Difference, Rgb }
+import ./spelling { route_key, stop_key }
 
-type Name = Text where not key(it).is_empty(), "can't be blank"
+type Name = Text where not stop_key(it).is_empty(), "can't be blank"
 type Minimum = Difference where it >= 0, "can't be negative"
 type RouteEntries = List<RouteEntry> where not it.is_empty(), "needs at least one route"
 
@@ -15,9 +15,6 @@ pub data NetworkFile is Json {
   crossings: List<(Name, Name)> = [],
 }
 
-// Names with the same key are the same name. A stray capital or space mustn't hide a shared stop.
-pub fn key(name: Str) -> Text { unicode.words(unicode.name_key(name)).join(" ") }
-
 // Whether she listed one stop for both routes, or a crossing of them. Routes that share track share
 // its stops.
 pub spec fn NetworkFile.meets(self, first: Int, second: Int) -> Bool {
@@ -25,11 +22,11 @@ pub spec fn NetworkFile.meets(self, first: Int, second: Int) -> Bool {
     and 0 <= second < @routes.size
     and (@lists_crossing(first, second)
       or @lists_crossing(second, first)
-      or (any stop in @routes[first].stops { @routes[second].lists_stop(key(stop)) }))
+      or (any stop in @routes[first].stops { @routes[second].lists_stop(stop_key(stop)) }))
 }
 
-spec fn RouteEntry.lists_stop(self, stop_key: Text) -> Bool {
-  any stop in @stops { key(stop) == stop_key }
+spec fn RouteEntry.lists_stop(self, key: Text) -> Bool {
+  any stop in @stops { stop_key(stop) == key }
 }
 
 spec fn NetworkFile.lists_crossing(self, first: Int, second: Int) -> Bool {
@@ -39,7 +36,7 @@ spec fn NetworkFile.lists_crossing(self, first: Int, second: Int) -> Bool {
 }
 
 spec fn NetworkFile.is_named(self, position: Int, name: Text) -> Bool {
-  0 <= position < @routes.size and key(@routes[position].name) == key(name)
+  0 <= position < @routes.size and route_key(@routes[position].name) == route_key(name)
 }
 
 spec fn NetworkFile.has_route(self, name: Text) -> Bool {
@@ -51,13 +48,17 @@ pub spec fn NetworkFile.is_sound(self) -> Bool { @has_distinct_names() and @has_
 
 spec fn NetworkFile.has_distinct_names(self) -> Bool {
   every second in 0..@routes.size {
-    every first in 0..second { key(@routes[first].name) != key(@routes[second].name) }
+    every first in 0..second {
+      route_key(@routes[first].name) != route_key(@routes[second].name)
+    }
   }
 }
 
 spec fn NetworkFile.has_sound_crossings(self) -> Bool {
   every crossing in @crossings {
-    @has_route(crossing.0) and @has_route(crossing.1) and key(crossing.0) != key(crossing.1)
+    @has_route(crossing.0)
+      and @has_route(crossing.1)
+      and route_key(crossing.0) != route_key(crossing.1)
   }
 }
 
@@ -84,10 +85,10 @@ pub type Route {
 
 fn Route.new(entry: RouteEntry) -> Route {
   claim result.name == entry.name and result.locked == entry.locked
-  claim every stop in entry.stops { result.stops.has(key(stop)) }
-  claim every stop_key in result.stops { entry.lists_stop(stop_key) }
+  claim every stop in entry.stops { result.stops.has(stop_key(stop)) }
+  claim every key in result.stops { entry.lists_stop(key) }
 
-  stops = entry.stops.map(stop => key(stop))
+  stops = entry.stops.map(stop => stop_key(stop))
   var track = Set<(Text, Text)>()
   for index in 1..stops.size {
     invariant every piece in track { stops.has(piece.0) }
@@ -153,18 +154,20 @@ fn NetworkFile.crossed_positions(self) -> Set<(Int, Int)> {
   var crossings = Set<(Int, Int)>()
   for done, (one, other) in @crossings {
     invariant every crossing in @crossings[..done] {
-      @has_route(crossing.0) and @has_route(crossing.1) and key(crossing.0) != key(crossing.1)
+      @has_route(crossing.0)
+        and @has_route(crossing.1)
+        and route_key(crossing.0) != route_key(crossing.1)
     }
 
     invariant every pair in crossings { @lists_crossing(pair.0, pair.1) }
     invariant every crossing in @crossings[..done] {
-      positions.get(key(crossing.0)) is some(from)
-        and positions.get(key(crossing.1)) is some(to)
+      positions.get(route_key(crossing.0)) is some(from)
+        and positions.get(route_key(crossing.1)) is some(to)
         and crossings.has((from, to))
     }
 
-    first = positions.get(key(one)) else fail Mistake.unknown_route(one)
-    second = positions.get(key(other)) else fail Mistake.unknown_route(other)
+    first = positions.get(route_key(one)) else fail Mistake.unknown_route(one)
+    second = positions.get(route_key(other)) else fail Mistake.unknown_route(other)
     if first == second { fail Mistake.crosses_itself(one) }
     crossings.add((first, second))
   }
@@ -175,21 +178,21 @@ fn NetworkFile.crossed_positions(self) -> Set<(Int, Int)> {
 fn NetworkFile.positions_by_key(self) -> Map<Text, Int> {
   claim succeeds == @has_distinct_names()
   claim if succeeds {
-    (every position, entry in @routes { result.get(key(entry.name)) == position })
-      and (every name_key, position in result {
-        0 <= position < @routes.size and key(@routes[position].name) == name_key
+    (every position, entry in @routes { result.get(route_key(entry.name)) == position })
+      and (every key, position in result {
+        0 <= position < @routes.size and route_key(@routes[position].name) == key
       })
   }
 
   var positions = Map<Text, Int>()
   for position, entry in @routes {
-    invariant every done in 0..position { positions.get(key(@routes[done].name)) == done }
-    invariant every name_key, done in positions {
-      0 <= done < position and key(@routes[done].name) == name_key
+    invariant every done in 0..position { positions.get(route_key(@routes[done].name)) == done }
+    invariant every key, done in positions {
+      0 <= done < position and route_key(@routes[done].name) == key
     }
 
-    if positions.has(key(entry.name)) { fail Mistake.repeated_route(entry.name) }
-    positions[key(entry.name)] = position
+    if positions.has(route_key(entry.name)) { fail Mistake.repeated_route(entry.name) }
+    positions[route_key(entry.name)] = position
   }
 
   positions
