@@ -1,4 +1,7 @@
-import server/scenarios { CommandResult, read_file, run_command, write_file }
+import file_details
+import server/scenarios {
+  CommandResult, main_host, read_file, run_command, start_command, write_file,
+}
 import ./converter { Converter }
 
 const harbor: Str = embed "../examples/harbor.json"
@@ -168,6 +171,21 @@ test "the sheet never replaces the network" with scenarios {
   with_tool(() => {
     expect run_command("clash --sheet {each("clash", "./clash")}")
       == refusal("the sheet would replace the network")
+    expect read_file("clash") == clash
+  })
+}
+
+test "the sheet doesn't replace the network by a link made during the search" with scenarios {
+  with_tool(() => {
+    running = start_command("clash --sheet out.svg")
+    scenarios.wait_for(1m, () => not Converter.convert.calls.is_empty())
+    main_host().edit_disk(disk => {
+      with Fs, Disk, FileInfo, FileControl = edit disk {
+        file_details.make_symlink("clash", "out.svg") catch _ { panic("the sheet isn't there yet") }
+      }
+    })
+
+    expect running.wait_for_exit(1m) == 3
     expect read_file("clash") == clash
   })
 }
