@@ -56,14 +56,16 @@ spec fn was_reported(options: Options, exit_code: u8) -> Bool {
 }
 
 // Nothing is saved but the sheet that she asked for, which is drawn from that palette and her seed,
-// and only once its file is known not to be the network.
+// and only if its file is found not to be the network once the search has ended.
 claim never uses files except [files.read, io.save]
 
 claim before io.save(path, picture, _) {
   any cli.read<Options> returned options {
     options.sheet is some(file)
       and path == file.path()
-      and io.is_same_file(path, options.network.path()) returned false
+      and (after anneal.propose returned _ {
+        io.is_same_file(path, options.network.path()) returned false
+      })
       and any anneal.propose returned palette {
         was_proposed(options, palette)
           and picture == sheet.draw(palette, palette.compare(), options.seed).bytes
