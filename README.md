@@ -57,7 +57,8 @@ These hold whatever the search or Python comes up with.
   was printed, and any sheet was saved, for the palette that came of your file and your seed. It's 0
   exactly if that palette meets the minimum.
 - **The sheet** is the only thing that's saved. The code that draws it is given the report's palette
-  and seed. It's saved only after the system has said that its file isn't the network.
+  and seed. It's saved only if the system has said, after the search, that its file isn't the
+  network.
 
 ## What's checked on every run
 Python's colorsys runs in a sandbox, with no access to your files or the network. If one of these

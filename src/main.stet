@@ -80,14 +80,15 @@ fn read_network(file: cli.File) -> Network {
   Network.parse(source) catch e { fail Failure { status: :bad_input, message: "{file}: {e}" } }
 }
 
-fn check_sheet_is_not_network(options: Options) {
+// It fails with this status if the sheet is the network, or if the system can't tell.
+fn check_sheet_is_not_network(options: Options, status: Status) {
   file = options.sheet else return
   is_network = io.is_same_file(file.path(), options.network.path()) catch e {
-    fail Failure { status: :bad_input, message: "{e}" }
+    fail Failure { status, message: "{e}" }
   }
 
   if is_network {
-    fail Failure { status: :bad_input, message: "the sheet would replace the network" }
+    fail Failure { status, message: "the sheet would replace the network" }
   }
 }
 
@@ -98,7 +99,7 @@ fn run(options: Options) -> Status {
   claim if fails Failure { status: :minimum_met | :falls_short, .. } { false }
 
   map = read_network(options.network)
-  check_sheet_is_not_network(options)
+  check_sheet_is_not_network(options, :bad_input)
   palette = anneal.propose(map, options.seed) catch e {
     fail Failure { status: :broke_down, message: "Python's colorsys failed: {e}" }
   }
@@ -109,7 +110,11 @@ fn run(options: Options) -> Status {
   }
 
   if options.sheet is some(file) {
-    io.save(file.path(), sheet.draw(palette, comparison, options.seed)) catch e {
+    picture = sheet.draw(palette, comparison, options.seed)
+
+    // A search can take minutes, so the files may have changed since the first check.
+    check_sheet_is_not_network(options, :broke_down)
+    io.save(file.path(), picture) catch e {
       fail Failure { status: :broke_down, message: "the sheet wasn't saved: {e}" }
     }
   }
