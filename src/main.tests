@@ -145,6 +145,14 @@ test "if Python answers wrongly there's no palette, and the exit code is 3" with
   })
 }
 
+// If the program is suspended while it waits for Python, the time limit runs out all the same.
+test "a run that was suspended for minutes still gives its palette" with scenarios {
+  Converter.convert.answer_next(:timed_out)
+  with_tool(() => {
+    expect run_command("harbor") == CommandResult { stdout: harbor_report }
+  })
+}
+
 test "the sheet is drawn even if a pair falls short" with scenarios {
   with_tool(() => {
     expect run_command("clash --sheet out.svg") == run_command("clash")
