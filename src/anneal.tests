@@ -1,6 +1,7 @@
 import codec
 import sha256
 import ./color { Rgb }
+import ./converter { Direction }
 import ./sketches { RouteSketch, Sketch }
 
 // Routes that all meet at one stop, in the given order. The names that begin with # are locked.
@@ -102,4 +103,25 @@ test "a saved seed whose colors are at both limits of lightness still gives them
 test "a wrong answer from Python ends the search" {
   Converter.convert.answer_next(:ok([2.0, 0.0, 0.0]))
   expect propose(hub(["A"], 20), 1) fails :out_of_range
+}
+
+// The real Python, in a program that's suspended during some of its calls, but never two in a row.
+type Suspended { pauses: List<Bool>, has_just_resumed: Bool = false }
+
+Suspended is Converter {
+  fn convert(edit self, direction: Direction, batch: [F64]) -> Converter.convert {
+    @has_just_resumed = not @has_just_resumed and @pauses.pop() == true
+    if @has_just_resumed { :timed_out } else { Converter.convert(direction, batch) }
+  }
+}
+
+test "being suspended, wherever and however often, doesn't change the palette" (
+  sketch: Sketch,
+  seed: u64,
+  pauses: [Bool; 14],
+) {
+  usual = propose(sketch.network(), seed, 3).colors
+  with Converter = Suspended { pauses: copy pauses[..] } {
+    expect propose(sketch.network(), seed, 3).colors == usual
+  }
 }
