@@ -35,3 +35,5 @@
 - The report lists every pair that falls short, the five closest other pairs that meet, and the
   three closest that don't. The sheet shows every pair that meets.
 - The sheet is drawn only with `--sheet`, and replaces any file of that name but the network.
+- A run can be suspended and resumed. Python is given up on if it's silent for a minute, twice
+  in a row.

@@ -142,7 +142,10 @@ fn ask_python(direction: Direction, batch: [F64]) -> List<F64> {
     }
   }
 
-  values = match Converter.convert(direction, batch) {
+  // The time limit also runs out while the program is suspended, so one late answer isn't a fault.
+  var reply = Converter.convert(direction, batch)
+  if reply is :timed_out { reply = Converter.convert(direction, batch) }
+  values = match reply {
     :ok(numbers) => numbers
     :failed(problem) => fail ConversionError.raised(problem.message)
     :timed_out | :canceled | :malformed => fail ConversionError.no_answer

@@ -94,6 +94,13 @@ test "a batch of the wrong size is refused" {
 test "an exception or a silence is reported" {
   Converter.convert.answer_next(:failed(glue.LibraryError { message: "ValueError" }))
   expect convert([red]) fails :raised("ValueError")
-  Converter.convert.answer_next(each(:timed_out, :canceled, :malformed))
+  Converter.convert.answer_next(each(:canceled, :malformed))
   expect convert([red]) fails :no_answer
+}
+
+test "a late answer is asked for once more, and then given up on" {
+  Converter.convert.answer_next(:timed_out)
+  Converter.convert.answer_next(:timed_out)
+  expect convert([red]) fails :no_answer
+  expect Converter.convert.calls.size == 2
 }
