@@ -54,3 +54,10 @@ fn fits_its_swatch(name: Str) -> Bool {
 }
 
 expect fits_its_swatch("DOWNTOWN LOOP A")
+
+type Printable = u8 where ' ' <= it <= '~'
+type Repeats = Int where 1 <= it <= 30
+
+test "any name in ASCII ends inside its swatch" (runs: List<(Printable, Repeats)>) {
+  expect fits_its_swatch("A" + runs.map(((byte, count)) => "{Char(byte)}".repeat(count)).join(""))
+}
