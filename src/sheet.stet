@@ -119,6 +119,18 @@ fn track(points: Str, stroke: Rgb) -> Html {
 
 // Long words are set smaller rather than cut, since two names may differ only at the end.
 fn label(words: Str, left: Int, baseline: Int, size: Int, fill: Rgb, room: Int) -> Html {
-  fitted = min(F64(size), F64(room) / (0.6 * F64(unicode.display_width(words))))
-  "<text x=\"{left}\" y=\"{baseline}\" font-size=\"{fitted.round_to(2)}\" fill=\"{fill}\">{words}</text>"
+  largest = F64(room) / words.char_list().sum(each => width_in_ems(each))
+  fitted = min(F64(size), (100.0 * largest).floor() / 100.0)
+  "<text x=\"{left}\" y=\"{baseline}\" font-size=\"{fitted}\" fill=\"{fill}\">{words}</text>"
+}
+
+// The viewer chooses the font, so these allow for a wide one.
+fn width_in_ems(character: Char) -> F64 {
+  match character {
+    ' ' | '\'' | '(' | ')' | ',' | '-' | '.' | '/' | 'I' | 'f' | 'i' | 'j' | 'l' | 'r' | 't' => 0.42
+    '#' | '%' | '+' | '<' | '=' | '>' | '@' | '^' | '~' | '—' | 'M' | 'W' | 'm' | 'w' => 1.0
+    '&' => 0.8
+    _ if unicode.is_upper(character) => 0.8 * F64(unicode.char_width(character))
+    else => 0.64 * F64(unicode.char_width(character))
+  }
 }

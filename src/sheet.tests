@@ -54,6 +54,7 @@ fn fits_its_swatch(name: Str) -> Bool {
 }
 
 expect fits_its_swatch("DOWNTOWN LOOP A")
+expect fits_its_swatch("A" + " ".repeat(13) + "0".repeat(4680))
 
 type Printable = u8 where ' ' <= it <= '~'
 type Repeats = Int where 1 <= it <= 30
