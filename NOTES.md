@@ -4,6 +4,13 @@
 - **May a new color be 14.9% light?** The search picks from 15% to 80%, but rounding the channels can
   take a color to 14.9%, as with #014b2c. It happens in many crowded networks, and always has.
   Lifting those colors would change the palettes of saved seeds, against rule 4, so they're kept.
+- **Should stops with nearly the same name be pointed out?** "Châtelet" and "CHATELET", or "Main St"
+  and "Main Street", are two stops, so routes that share only that one are taken never to meet, with
+  no warning. The program could list such names, or ignore accents and join some stops that differ.
+- **May a better search change the saved seeds that fall short?** Twelve new routes in a chain miss
+  a minimum of 80 with seeds 1 to 8, though two colors in turn would meet it. And a minimum far out
+  of reach can make the worst pair worse: 25 routes at one stop get 23.96 if 25 is asked for, and
+  21.66 if 100 is. A further search could help, but it's against rule 4, so there isn't one.
 
 ## Rules that must always hold
 1. A color that I locked never changes. The colors that riders know are the locked ones.
@@ -29,7 +36,7 @@
 - New colors are picked with an HLS lightness from 15% to 80%, so that they show on white and aren't
   taken for black. Once rounded, they're from 14.9% to 80%. A locked color can be anything.
 - Routes that never meet are kept unlike where there's room, but the minimum doesn't apply to them.
-- When the minimum is out of reach, the search keeps the worst pair as far apart as it can, even if
+- When the minimum is out of reach, the search tries hardest to keep the worst pair apart, even if
   more pairs then fall a little short.
 - Listing the same routes in another order gives the same palette. Renaming one may change it.
 - The report lists every pair that falls short, the five closest other pairs that meet, and the

@@ -29,6 +29,8 @@ A network is a JSON file:
 ```
 
 - Two routes meet if they share track or a stop, or are listed in `crossings`, which is optional.
+- A stop's case and spacing don't matter, but "Main St" and "Main Street" are two stops, and so are
+  "Café" and "Cafe". Nothing warns you of that, so spell a shared stop the same on each route.
 - `locked` is a color that riders already know. The other routes get new ones.
 - Differences are CIEDE2000, which models typical color vision and not color blindness. About 1 is
   just noticeable, black is 100 from white, and 20 is a good minimum for thin lines.
@@ -78,10 +80,12 @@ The proofs stop at these, and take them as they are.
 - Whether two routes that meet are said to share track, share a stop or cross.
 - How the report's rows are laid out, the counts in its verdict, and its lists of pairs that don't
   fall short.
-- What the sheet shows, which includes its seed, its colors and each pair that meets.
+- What the sheet shows, which includes its seed, its colors and each pair that meets. That a name fits
+  its swatch is tested for ASCII, in one wide font.
 
 So are these.
-- That a run with a good file ends with a palette, and that colorsys agrees with CSS's formula.
+- That a run with a good file ends with a palette, even if it's suspended along the way.
+- That colorsys agrees with CSS's formula.
 - That the search finds a good palette. It may fall short where a palette exists, so try other seeds.
 - That the same network and seed give the same palette. The compiler does keep the search from using
   the clock, or any random numbers but the seed's. Tests pin saved palettes from both the first
