@@ -1,5 +1,6 @@
 import unicode
 import ./sketches { Sketch }
+import ./unicode_sets { characters }
 
 fn with_routes(routes: Str, crossings: Str = "") -> Network {
   Network.parse(
@@ -100,17 +101,6 @@ test "no two parts of a name are taken for one" {
   for row, ways in parts {
     for other in parts[..row] { expect not is_one_stop(ways[0], other[0]) }
   }
-}
-
-// Returns the characters that have a Unicode property.
-fn characters(property: Str) -> List<Char> {
-  ranges = unicode.property_ranges(property) else panic("that's a property")
-  var found = List<Char>()
-  for range in ranges.chunks(2) {
-    for code in range[0]..=range[1] { found.push(Char.of(u32(code)) else continue) }
-  }
-
-  found
 }
 
 test "no letter's case hides a shared stop, in any alphabet" {

@@ -25,6 +25,23 @@ pub fn stop_key(name: Str) -> Text {
   key
 }
 
+// Two different stops are nearly alike if they have the same loose key, unless it's empty.
+pub fn loose_key(name: Str) -> Text {
+  // The accents have to go before the case does, which would turn an iota subscript into a letter.
+  var bare = ""
+  for typed in unicode.nfkd(name).chars {
+    if not (typed.is_space() or is_accent(typed) or is_punctuation(usual_form(typed))) {
+      bare.push_char(typed)
+    }
+  }
+
+  stop_key(bare)
+}
+
+fn is_accent(typed: Char) -> Bool { typed is '\u{300}'..='\u{36f}' }
+
+fn is_punctuation(typed: Char) -> Bool { unicode.category(typed).label.starts_with("P") }
+
 // Whether a letter gains or loses this mark in capitals, as Turkish i does its dot, and Greek
 // letters their accents.
 fn comes_with_case(mark: Char, letter: Char) -> Bool {
