@@ -1,7 +1,7 @@
 // The designer's network: her routes, which of them meet, and how different those have to look.
 import json { Json }
 import ./color { Difference, Rgb }
-import ./spelling { route_key, stop_key }
+import ./spelling { loose_key, route_key, stop_key }
 
 type Name = Text where not stop_key(it).is_empty(), "can't be blank"
 type Minimum = Difference where it >= 0, "can't be negative"
@@ -75,11 +75,16 @@ pub spec fn NetworkFile.describes(self, network: Network) -> Bool {
     })
 }
 
+// A stop's name as she typed it. Its key is kept because each pair of routes may need it.
+data Spelling { name: Text, loose_key: Text }
+
 pub type Route {
   pub readonly name: Text,
   pub readonly locked: Rgb?,
-  stops: Set<Text>,          // by their keys
-  track: Set<(Text, Text)>,  // each two stops in a row, in both directions
+  stops: Set<Text>,           // by their keys
+  track: Set<(Text, Text)>,   // each two stops in a row, in both directions
+  spellings: List<Spelling>,  // one for each stop, in her order
+  loose_keys: Set<Text>,      // those of the spellings, unless they're empty
 }
   claim every piece in @track { @stops.has(piece.0) }
 
@@ -99,7 +104,16 @@ fn Route.new(entry: RouteEntry) -> Route {
     track.add((to, from))
   }
 
-  Route { name: entry.name, locked: entry.locked, stops: Set.of(stops), track }
+  spellings = entry.stops.map(stop => Spelling { name: stop, loose_key: loose_key(stop) })
+  loose_keys = Set.of(spellings.map(stop => stop.loose_key).filter(key => not key.is_empty()))
+  Route {
+    name: entry.name,
+    locked: entry.locked,
+    stops: Set.of(stops),
+    track,
+    spellings,
+    loose_keys,
+  }
 }
 
 pub type Network {
@@ -222,4 +236,32 @@ pub fn Network.contact(self, first: Int, second: Int) -> Contact? {
   if @routes[first].stops.has_any(@routes[second].stops) { return :stop }
   if @crossings.has((first, second)) or @crossings.has((second, first)) { return :crossing }
   none
+}
+
+// Two routes that never meet, by their positions, and a stop of each that's nearly like the other.
+pub data NearMiss { first: Int, first_stop: Text, second: Int, second_stop: Text }
+
+// Returns the pairs of routes that a misspelled stop may have kept from meeting.
+pub fn Network.near_misses(self) -> List<NearMiss> {
+  var misses = List<NearMiss>()
+  for first in 0..@routes.size {
+    for second in first + 1..@routes.size {
+      if @near_miss(first, second) is some(miss) { misses.push(miss) }
+    }
+  }
+
+  misses
+}
+
+fn Network.near_miss(self, first: Int, second: Int) -> NearMiss? {
+  require 0 <= first < second < @routes.size
+
+  // Most pairs end here, having looked only at the shorter route.
+  (earlier, later) = (@routes[first], @routes[second])
+  if not earlier.loose_keys.has_any(later.loose_keys) { return none }
+  if @contact(first, second) is not none { return none }
+
+  one = try earlier.spellings.first_where(stop => later.loose_keys.has(stop.loose_key))
+  other = try later.spellings.first_where(stop => stop.loose_key == one.loose_key)
+  NearMiss { first, first_stop: one.name, second, second_stop: other.name }
 }

@@ -136,6 +136,70 @@ test "locks, names and meetings match a plain model" (sketch: Sketch) {
   }
 }
 
+// Stops are one if they have the same number. If not, they're nearly alike if they have one family.
+table Spelled | typed: Str      | number: Int | family: Int? {
+  apostrophe  | "King's Cross"  | 1           | 1
+  curly       | " KING’S CROSS" | 1           | 1
+  bare        | "Kings Cross"   | 2           | 1
+  dashed      | "Kings-Cross"   | 3           | 1
+  accented    | "Café"          | 4           | 2
+  unaccented  | "CAFE"          | 5           | 2
+  exclaimed   | "Cafe!"         | 6           | 2
+  one_twelve  | "Bay 1 12"      | 7           | 3
+  eleven_two  | "Bay 11 2"      | 8           | 3
+  question    | "?"             | 9           | none
+  dash        | "-"             | 10          | none
+}
+
+type SpelledStops = List<Spelled> where it.size <= 3
+type SpelledRoutes = List<SpelledStops> where 1 <= it.size <= 6
+
+// This is written from the ticket's words, and shares nothing with the program.
+fn plain_near_misses(routes: [SpelledStops], crossed: [(Int, Int)]) -> List<NearMiss> {
+  var misses = List<NearMiss>()
+  for first, earlier in routes {
+    for second, later in routes {
+      if second <= first or crossed.has((first, second)) or crossed.has((second, first)) {
+        continue
+      }
+
+      pairs = earlier.flat_map(one => later.map(other => (one, other)))
+      if pairs.any(((one, other)) => one.number == other.number) { continue }
+      alike = pairs.filter(((one, other)) => one.family is not none and one.family == other.family)
+      (one, other) = alike.first() else continue
+      misses.push(NearMiss { first, first_stop: one.typed, second, second_stop: other.typed })
+    }
+  }
+
+  misses
+}
+
+test "near misses match a plain model" (routes: SpelledRoutes, crossings: [(u8, u8); 2]) {
+  crossed = crossings
+    .map(((first, second)) => (Int(first) % routes.size, Int(second) % routes.size))
+    .filter(((first, second)) => first != second)
+
+  // The names run backward, so that the file's order isn't theirs.
+  entries = List.filled_by(routes.size, index => {
+    stops = routes[index].map(stop => json.quote(stop.typed)).join(",")
+    "\{\"name\": \"{9 - index}\", \"stops\": [{stops}]}"
+  })
+
+  named = crossed.map(((first, second)) => "[\"{9 - first}\", \"{9 - second}\"]")
+  network = with_routes(entries.join(","), named.join(","))
+  expect network.near_misses() == plain_near_misses(routes, crossed)
+}
+
+test "a near miss has the earlier route's first stop that would do, and its first match" {
+  network = with_routes(
+    `{"name": "B", "stops": ["?", "x", "b.", "a.", "b,"]}, `
+      + `{"name": "A", "stops": ["!", "a", "B!", "b"]}`
+  )
+
+  expect network.near_misses()
+    == [NearMiss { first: 0, first_stop: "b.", second: 1, second_stop: "B!" }]
+}
+
 test "mistakes in naming routes are refused" {
   route = `{"name": "A", "stops": []}`
   expect with_routes(route + `, {"name": "a", "stops": []}`) fails Mistake.repeated_route("a")
