@@ -29,8 +29,17 @@ A network is a JSON file:
 ```
 
 - Two routes meet if they share track or a stop, or are listed in `crossings`, which is optional.
-- A stop's case and spacing don't matter, but "Main St" and "Main Street" are two stops, and so are
-  "Café" and "Cafe". Nothing warns you of that, so spell a shared stop the same on each route.
+- A stop's case and spacing don't matter, but "Café" and "Cafe" are two stops, and so are
+  "King's Cross" and "Kings Cross". Stops like these, which differ only in accents, punctuation or
+  spaces, are *nearly alike*. If their routes don't meet, the report ends with a row for that pair of
+  routes, so that you can mend the spelling if you meant one stop. The palette and the exit code
+  still treat them as two.
+
+      Stops spelled nearly alike, on routes taken never to meet:
+      Red  King's Cross  Rapid  Kings Cross
+
+- No other difference is pointed out. "Main St" and "Main Street" aren't nearly alike, and nor are
+  "Łódź" and "Lodz", since Ł is a letter of its own. So spell a shared stop the same on each route.
 - `locked` is a color that riders already know. The other routes get new ones.
 - Differences are CIEDE2000, which models typical color vision and not color blindness. About 1 is
   just noticeable, black is 100 from white, and 20 is a good minimum for thin lines.

@@ -1,6 +1,6 @@
-// The palette and its weakest pairs, as text for a terminal.
+// The palette, its weakest pairs and any stops that may be misspelled, as text for a terminal.
 import unicode
-import ./network { Route }
+import ./network { NearMiss, Network, Route }
 import ./palette { Comparison, Pair, Palette }
 
 // Every pair that falls short is listed. Of the others, only this many of each kind are.
@@ -31,6 +31,7 @@ pub fn write(palette: Palette, comparison: Comparison, seed: u64) -> Text {
       palette,
       comparison.apart.first_items(closest_apart),
     )
+    + near_miss_section(palette.network)
 }
 
 pub fn status(route: Route) -> Str {
@@ -61,6 +62,12 @@ pub fn remark(palette: Palette, pair: Pair) -> Text {
 fn section(title: Str, palette: Palette, pairs: [Pair]) -> Text {
   if pairs.is_empty() { return "" }
   "\n{title}:\n{pair_table(palette, pairs)}"
+}
+
+fn near_miss_section(map: Network) -> Text {
+  misses = map.near_misses()
+  if misses.is_empty() { return "" }
+  "\nStops spelled nearly alike, on routes taken never to meet:\n{near_miss_table(map, misses)}"
 }
 
 fn route_table(palette: Palette) -> Text {
@@ -101,4 +108,14 @@ fn pair_table(palette: Palette, pairs: [Pair]) -> Text {
   }
 
   unicode.format_table(rows, [:right])
+}
+
+fn near_miss_table(map: Network, misses: [NearMiss]) -> Text {
+  var rows = List<List<Text>>()
+  for miss in misses {
+    (first, second) = (map.routes[miss.first], map.routes[miss.second])
+    rows.push([first.name, miss.first_stop, second.name, miss.second_stop])
+  }
+
+  unicode.format_table(rows, [])
 }

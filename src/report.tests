@@ -43,3 +43,16 @@ test "a lone route has no pairs, and its name can't control the terminal" {
   expect write(palette, palette.compare(), 4)
     == "Palette for seed 4:\nA\u{fffd}[2J\u{fffd}B  #636363  new\n\nNo routes meet.\n"
 }
+
+test "nearly alike stops are shown as typed, lined up, and can't control the terminal" {
+  source = `{"minimum_difference": 20, "routes": [`
+    + `{"name": "A\u001b", "stops": [" 新宿・西口", "Elm\nRow"]},`
+    + `{"name": "B", "stops": ["新宿西口"]},`
+    + `{"name": "C", "stops": ["\u202eelm-row"]}]}`
+  palette = Palette(Network.parse(source), List.filled(3, gray()))
+  expect write(palette, palette.compare(), 1).ends_with(
+    "never meet\n\nStops spelled nearly alike, on routes taken never to meet:\n"
+      + "A\u{fffd}   新宿・西口  B  新宿西口\n"
+      + "A\u{fffd}  Elm\u{fffd}Row      C  \u{fffd}elm-row\n"
+  )
+}
