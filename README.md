@@ -57,13 +57,17 @@ A search that falls short tries once more, which doubles that.
 ## What's proved
 These hold whatever the search or Python comes up with.
 - **Your file.** Once its JSON is decoded, it's accepted unless two routes have one name, or a
-  crossing doesn't name two different routes. The network has your minimum and each route's name and
-  lock. Two routes meet exactly if you listed a stop for both, or a crossing of them.
+  crossing doesn't name two different routes. The network has your minimum and each route's name,
+  lock and stops. Two routes meet exactly if you listed a stop for both, or a crossing of them.
 - **Locks.** A palette gives every locked route its locked color.
 - **The minimum.** Any two routes that meet differ by at least the minimum in their final, rounded
   colors, or else they're among the pairs that fall short. No other pair is among those.
+- **Nearly alike stops.** Every pair of routes that don't meet but have nearly alike stops is listed
+  once, in your file's order, and no other pair is. Each comes with the earlier route's first stop
+  that would do, and the later route's first that's nearly alike to it, as you typed them.
 - **The report** begins with your seed, a row with each route's color, the verdict, and a row for
-  each pair that falls short. The verdict says "NOT met" exactly if there is one.
+  each pair that falls short. The verdict says "NOT met" exactly if there is one. If the list of
+  nearly alike stops has any pairs, the report ends with its heading and a row for each.
 - **The exit code.** If a valid command line, other than `--help`, ends with 0 or 1, then the report
   was printed, and any sheet was saved, for the palette that came of your file and your seed. It's 0
   exactly if that palette meets the minimum.
@@ -84,11 +88,12 @@ converts correctly.
 
 ## What's only tested
 The proofs stop at these, and take them as they are.
-- Decoding the JSON, reading and writing a color as hex, and which spellings count as the same name.
+- Decoding the JSON, reading and writing a color as hex, and which spellings count as the same name
+  or as nearly alike.
 - The difference measure, against published values.
 - Whether two routes that meet are said to share track, share a stop or cross.
 - How the report's rows are laid out, the counts in its verdict, and its lists of pairs that don't
-  fall short.
+  fall short. That it has no heading for nearly alike stops when there are none.
 - What the sheet shows, which includes its seed, its colors and each pair that meets. That a name fits
   its swatch is tested for ASCII, in one wide font.
 

@@ -1,7 +1,7 @@
 // The designer's network: her routes, which of them meet, and how different those have to look.
 import json { Json }
 import ./color { Difference, Rgb }
-import ./spelling { loose_key, route_key, stop_key }
+import ./spelling { are_nearly_alike, loose_key, route_key, stop_key }
 
 type Name = Text where not stop_key(it).is_empty(), "can't be blank"
 type Minimum = Difference where it >= 0, "can't be negative"
@@ -62,13 +62,15 @@ spec fn NetworkFile.has_sound_crossings(self) -> Bool {
   }
 }
 
-// Whether a network has her minimum, her routes and locks in order, and just the meetings she
-// listed.
+// Whether a network has her minimum, her routes, locks and stops in order, and just the meetings
+// she listed.
 pub spec fn NetworkFile.describes(self, network: Network) -> Bool {
   network.minimum == @minimum_difference
     and network.routes.size == @routes.size
     and (every index, entry in @routes {
-      network.routes[index].name == entry.name and network.routes[index].locked == entry.locked
+      network.routes[index].name == entry.name
+        and network.routes[index].locked == entry.locked
+        and network.routes[index].has_spellings(entry.stops)
     })
     and (every first in 0..@routes.size {
       every second in 0..@routes.size { network.meets(first, second) == @meets(first, second) }
@@ -87,11 +89,24 @@ pub type Route {
   loose_keys: Set<Text>,      // those of the spellings, unless they're empty
 }
   claim every piece in @track { @stops.has(piece.0) }
+  claim every stop in @spellings {
+    @stops.has(stop_key(stop.name))
+      and stop.loose_key == loose_key(stop.name)
+      and (stop.loose_key.is_empty() or @loose_keys.has(stop.loose_key))
+  }
+  claim every key in @loose_keys {
+    not key.is_empty() and any stop in @spellings { stop.loose_key == key }
+  }
+
+spec fn Route.has_spellings(self, names: [Name]) -> Bool {
+  @spellings.size == names.size and every index, name in names { @spellings[index].name == name }
+}
 
 fn Route.new(entry: RouteEntry) -> Route {
   claim result.name == entry.name and result.locked == entry.locked
   claim every stop in entry.stops { result.stops.has(stop_key(stop)) }
   claim every key in result.stops { entry.lists_stop(key) }
+  claim result.has_spellings(entry.stops)
 
   stops = entry.stops.map(stop => stop_key(stop))
   var track = Set<(Text, Text)>()
@@ -241,8 +256,53 @@ pub fn Network.contact(self, first: Int, second: Int) -> Contact? {
 // Two routes that never meet, by their positions, and a stop of each that's nearly like the other.
 pub data NearMiss { first: Int, first_stop: Text, second: Int, second_stop: Text }
 
+spec fn Route.has_stop_like(self, name: Text) -> Bool {
+  any stop in @spellings { are_nearly_alike(name, stop.name) }
+}
+
+// Whether two routes are taken never to meet, but have nearly alike stops.
+spec fn Network.nearly_meets(self, first: Int, second: Int) -> Bool {
+  0 <= first < second < @routes.size
+    and not @meets(first, second)
+    and any stop in @routes[first].spellings { @routes[second].has_stop_like(stop.name) }
+}
+
+// Whether it's of two such routes, with the earlier one's first stop that would do, and the later
+// one's first that's nearly alike to it.
+spec fn Network.has_near_miss(self, miss: NearMiss) -> Bool {
+  @nearly_meets(miss.first, miss.second)
+    and @routes[miss.first].spellings.first_where(
+      stop => @routes[miss.second].has_stop_like(stop.name)
+    )?.name == miss.first_stop
+    and @routes[miss.second].spellings.first_where(
+      stop => are_nearly_alike(miss.first_stop, stop.name)
+    )?.name == miss.second_stop
+}
+
+spec fn names(misses: [NearMiss], first: Int, second: Int) -> Bool {
+  any miss in misses { miss.first == first and miss.second == second }
+}
+
+spec fn NearMiss.is_before(self, first: Int, second: Int) -> Bool {
+  @first < first or (@first == first and @second < second)
+}
+
 // Returns the pairs of routes that a misspelled stop may have kept from meeting.
 pub fn Network.near_misses(self) -> List<NearMiss> {
+  // She's told of every such pair, and of no other.
+  claim every first in 0..@routes.size {
+    every second in 0..@routes.size {
+      if @nearly_meets(first, second) { names(result, first, second) }
+    }
+  }
+
+  claim every miss in result { @has_near_miss(miss) }
+
+  // They're in the file's order, so none comes twice.
+  claim every index in 1..result.size {
+    result[index - 1].is_before(result[index].first, result[index].second)
+  }
+
   var misses = List<NearMiss>()
   for first in 0..@routes.size {
     for second in first + 1..@routes.size {
@@ -255,6 +315,10 @@ pub fn Network.near_misses(self) -> List<NearMiss> {
 
 fn Network.near_miss(self, first: Int, second: Int) -> NearMiss? {
   require 0 <= first < second < @routes.size
+  claim (result is not none) == @nearly_meets(first, second)
+  claim if result is some(miss) {
+    miss.first == first and miss.second == second and @has_near_miss(miss)
+  }
 
   // Most pairs end here, having looked only at the shorter route.
   (earlier, later) = (@routes[first], @routes[second])

@@ -18,6 +18,13 @@ pub fn write(palette: Palette, comparison: Comparison, seed: u64) -> Text {
       }
   )
 
+  // It ends with every near miss, if there are any.
+  claim palette.network.near_misses().is_empty()
+    or result.ends_with(
+      "\nStops spelled nearly alike, on routes taken never to meet:\n"
+        + near_miss_table(palette.network, palette.network.near_misses())
+    )
+
   next = if comparison.short.is_empty() { "Most" } else { "Next most" }
   "Palette for seed {seed}:\n{route_table(palette)}\n{verdict(palette, comparison)}\n"
     + section("Falling short", palette, comparison.short)
@@ -111,6 +118,17 @@ fn pair_table(palette: Palette, pairs: [Pair]) -> Text {
 }
 
 fn near_miss_table(map: Network, misses: [NearMiss]) -> Text {
+  // Each near miss has a row, with each route's name and then its stop.
+  claim any unicode.format_table(rows, _) returned table {
+    table == result and rows.size == misses.size and every index, miss in misses {
+      rows[index].size == 4
+        and map.routes.get(miss.first)?.name == rows[index][0]
+        and rows[index][1] == miss.first_stop
+        and map.routes.get(miss.second)?.name == rows[index][2]
+        and rows[index][3] == miss.second_stop
+    }
+  }
+
   var rows = List<List<Text>>()
   for miss in misses {
     (first, second) = (map.routes[miss.first], map.routes[miss.second])

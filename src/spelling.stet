@@ -25,7 +25,13 @@ pub fn stop_key(name: Str) -> Text {
   key
 }
 
-// Two different stops are nearly alike if they have the same loose key, unless it's empty.
+pub spec fn are_nearly_alike(one: Str, other: Str) -> Bool {
+  stop_key(one) != stop_key(other)
+    and loose_key(one) == loose_key(other)
+    and not loose_key(one).is_empty()
+}
+
+// What a stop's key would be if accents, punctuation and all spaces were ignored too.
 pub fn loose_key(name: Str) -> Text {
   // The accents have to go before the case does, which would turn an iota subscript into a letter.
   var bare = ""
