@@ -12,9 +12,15 @@ None.
 4. The same network and seed give me the same palette and exit code, in every later version too.
    A better search may not change a saved seed's palette, even one that falls short.
 5. A color from Python that's out of range, or doesn't convert back, never gets into my palette.
-6. The swatch sheet shows the same colors as the report, and never replaces my network file.
+6. The swatch sheet shows the same colors as the report, and never replaces my network file. A part
+   that simulates color blindness says so, and labels each swatch with its true color's code.
 7. I'm told of every pair of routes that are taken never to meet but have nearly alike stops, and
    that list has no other pair.
+8. A new route and any route that it meets differ by each of my color-blind minimums, measured from
+   the very colors that I'm given. If they don't, I'm told each pair and kind that falls short, and
+   no other, and the exit code is 1. Two locked routes under such a minimum only get a warning.
+9. If a seed's new routes meet the ordinary minimum without color-blind minimums, they meet it with
+   them. If its palette without them already meets them, I get that very palette.
 
 ## Other rules
 - Names of stops match whatever their case or spacing, or how an accent, an apostrophe, a dash or a
@@ -31,16 +37,27 @@ None.
 - Routes share track if they have the same two stops in a row, in either direction.
 - A file is refused if it has an unknown field, no routes, a blank name, two routes with one name,
   or a crossing that names an unknown route or the same route twice. A route may have no stops.
-- The minimum has at most two decimal places. Differences are rounded down to two, and a pair that's
-  exactly at the minimum meets it.
+- A minimum has at most two decimal places, and can't be negative or null. Differences are rounded
+  down to two, and a pair that's exactly at a minimum meets it.
+- A color as seen with a kind of color blindness is its linear sRGB times that kind's matrix
+  (Machado, 2009), with each channel limited to 0 to 1, encoded as sRGB and rounded to #rrggbb.
 - New colors are picked with an HLS lightness from 15% to 80%, so that they show on white and aren't
   taken for black. Once rounded, a new color may be 14.9% light. A locked color can be anything.
 - Routes that never meet are kept unlike where there's room, but the minimum doesn't apply to them.
 - When the minimum is out of reach, the search tries hardest to keep the worst pair apart, even if
   more pairs then fall a little short.
+- The ordinary minimum comes before the color-blind ones, even when it's out of reach. For their
+  sake, no pair is taken under it, and no pair that's already under it is brought any closer. After
+  that, the search tries hardest to lessen the worst shortfall of any kind, which is the minimum less
+  the difference. A kind whose minimum is 0 has no effect on the palette.
 - Listing the same routes in another order gives the same palette. Renaming one may change it.
 - The report lists every pair that falls short, the five closest other pairs that meet, and the
   three closest that don't. The sheet shows every pair that meets.
+- Then each kind that I gave has a part: protanopia, deuteranopia, tritanopia. Its verdict counts the
+  pairs that meet and have a new route. It lists all of those that fall short, the three closest that
+  pass, and every two locked routes that meet and are under its minimum. An empty list is left out.
+- The sheet ends with the same parts, each with its verdict, every route's swatch as seen, and a card
+  as seen for each listed pair. A kind's "NOT met" verdict is also at the sheet's top.
 - The report ends with a row for each pair of rule 7, in the file's order, by the earlier route and
   then the later. With no such pair, there's no heading. A row has the earlier route's first stop
   that would do, and the later route's first that's nearly alike to it, both as they were typed.
