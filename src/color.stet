@@ -42,7 +42,7 @@ pub fn round_down(distance: F64) -> Difference {
 pub data Lab { lightness: F64, a: F64, b: F64 }
 
 pub fn Rgb.lab(self) -> Lab {
-  (red, green, blue) = (light(@red), light(@green), light(@blue))
+  (red, green, blue) = @linear()
 
   // Each row of sRGB's matrix is divided by its sum, which is the white point.
   x = lab_curve((0.4124564 * red + 0.3575761 * green + 0.1804375 * blue) / 0.95047)
@@ -51,7 +51,20 @@ pub fn Rgb.lab(self) -> Lab {
   Lab { lightness: 116.0 * y - 16.0, a: 500.0 * (x - y), b: 200.0 * (y - z) }
 }
 
+// The amounts of red, green and blue light, from 0 to 1.
+pub fn Rgb.linear(self) -> (F64, F64, F64) { (light(@red), light(@green), light(@blue)) }
+
+// Limits each amount of light to what a screen can show, and rounds to the nearest color.
+pub fn Rgb.from_linear(red: F64, green: F64, blue: F64) -> Rgb {
+  Rgb { red: to_channel(red), green: to_channel(green), blue: to_channel(blue) }
+}
+
 fn light(channel: u8) -> F64 { colors.srgb_to_linear(F64(channel) / 255.0) }
+
+fn to_channel(amount: F64) -> u8 {
+  encoded = colors.linear_to_srgb(amount.clamp(0.0, 1.0))
+  u8((255.0 * encoded).round().to_int(0, 255) else panic("an amount of light is a number"))
+}
 
 fn lab_curve(ratio: F64) -> F64 {
   if ratio > 216.0 / 24389.0 { ratio.cbrt() } else { (24389.0 / 27.0 * ratio + 16.0) / 116.0 }
