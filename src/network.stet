@@ -1,6 +1,7 @@
 // The designer's network: her routes, which of them meet, and how different those have to look.
 import json { Json }
 import ./color { Difference, Rgb }
+import ./color_blindness { Kind }
 import ./spelling { are_nearly_alike, loose_key, route_key, stop_key }
 
 type Name = Text where not stop_key(it).is_empty(), "can't be blank"
@@ -9,8 +10,26 @@ type RouteEntries = List<RouteEntry> where not it.is_empty(), "needs at least on
 
 pub data RouteEntry { name: Name, stops: List<Name>, locked: Rgb? }
 
+pub data ColorBlindMinimums {
+  protanopia: Minimum? = none,
+  deuteranopia: Minimum? = none,
+  tritanopia: Minimum? = none,
+}
+
+// A kind may be left out, but null is refused, as it is for the ordinary minimum.
+ColorBlindMinimums is Json { null_is_none = false }
+
+pub fn ColorBlindMinimums.get(self, kind: Kind) -> Difference? {
+  match kind {
+    :protanopia => @protanopia
+    :deuteranopia => @deuteranopia
+    :tritanopia => @tritanopia
+  }
+}
+
 pub data NetworkFile is Json {
   minimum_difference: Minimum,
+  color_blind_minimums: ColorBlindMinimums = ColorBlindMinimums {},
   routes: RouteEntries,
   crossings: List<(Name, Name)> = [],
 }
@@ -62,10 +81,11 @@ spec fn NetworkFile.has_sound_crossings(self) -> Bool {
   }
 }
 
-// Whether a network has her minimum, her routes, locks and stops in order, and just the meetings
+// Whether a network has her minimums, her routes, locks and stops in order, and just the meetings
 // she listed.
 pub spec fn NetworkFile.describes(self, network: Network) -> Bool {
   network.minimum == @minimum_difference
+    and network.color_blind_minimums == @color_blind_minimums
     and network.routes.size == @routes.size
     and (every index, entry in @routes {
       network.routes[index].name == entry.name
@@ -133,6 +153,7 @@ fn Route.new(entry: RouteEntry) -> Route {
 
 pub type Network {
   pub readonly minimum: Difference,
+  pub readonly color_blind_minimums: ColorBlindMinimums,
   pub readonly routes: List<Route>,
   crossings: Set<(Int, Int)>,  // by the routes' positions, in the order that she named them
 }
@@ -166,7 +187,12 @@ fn Network.new(file: NetworkFile) -> Network {
 
   crossings = file.crossed_positions()
   routes = file.routes.map(entry => Route.new(entry))
-  Network { minimum: file.minimum_difference, routes, crossings }
+  Network {
+    minimum: file.minimum_difference,
+    color_blind_minimums: file.color_blind_minimums,
+    routes,
+    crossings,
+  }
 }
 
 fn NetworkFile.crossed_positions(self) -> Set<(Int, Int)> {

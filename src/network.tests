@@ -226,3 +226,41 @@ test "the minimum has to be given, and is never rounded" {
     "\{" + minimum + `"routes": [{"name": "A", "stops": []}]}`
   ) fails json.Error { .. }
 }
+
+fn read_minimums(field: Str) -> List<Difference?> {
+  source = `{"minimum_difference": 20, "routes": [{"name": "A", "stops": []}], `
+    + "\"color_blind_minimums\": {field}}"
+  minimums = Network.parse(source).color_blind_minimums
+  Kind.all.map(kind => minimums.get(kind))
+}
+
+test "the color-blind minimums are optional, and so is each kind" {
+  expect with_routes(`{"name": "A", "stops": []}`).color_blind_minimums == ColorBlindMinimums {}
+  expect read_minimums(`{}`) == [none, none, none]
+  expect read_minimums(`{"deuteranopia": 0}`) == [none, 0, none]
+  expect read_minimums(`{"tritanopia": 8, "protanopia": 4.11, "deuteranopia": 200}`)
+    == [4.11, 200, 8]
+}
+
+test "a bad color-blind minimum or another kind is refused, and the field is named" {
+  field = each(
+    `{"protanopia": -1}`,
+    `{"deuteranopia": 10.004}`,
+    `{"tritanopia": "high"}`,
+    `{"tritanopia": null}`,
+    `{"tritanopia": 1e40}`,
+    `{"protanopia": 10, "protanopia": 0}`,
+    `{"protanomaly": 10}`,
+    `{"Protanopia": 10}`,
+    "10",
+    "[]",
+    "null",
+  )
+
+  _ = read_minimums(field) catch e {
+    expect "{e}".contains("color_blind_minimums")
+    return
+  }
+
+  panic("it was accepted")
+}
