@@ -268,6 +268,10 @@ pub spec fn Network.meets(self, first: Int, second: Int) -> Bool {
       or (any piece in @routes[first].track { @routes[second].track.has(piece) }))
 }
 
+pub fn Network.are_both_locked(self, first: Int, second: Int) -> Bool {
+  @routes[first].locked is not none and @routes[second].locked is not none
+}
+
 // Returns the closest way in which two routes meet, or none if they never do.
 pub fn Network.contact(self, first: Int, second: Int) -> Contact? {
   require 0 <= first < @routes.size and 0 <= second < @routes.size

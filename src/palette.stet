@@ -2,6 +2,7 @@
 // the rules here hold whatever it does.
 import ./candidates { NewColor }
 import ./color { Difference, Rgb }
+import ./color_blindness { Kind }
 import ./network { Contact, Network }
 
 pub type Palette { pub readonly network: Network, pub readonly colors: List<Rgb> }
@@ -31,33 +32,33 @@ pub fn Palette.new(network: Network, proposed: [NewColor]) -> Palette {
 // Two routes, by their positions in the network.
 pub data Pair { first: Int, second: Int, contact: Contact?, difference: Difference }
 
-// Whether a pair is two of this palette's routes, and tells the truth about them.
-spec fn Palette.has_pair(self, pair: Pair) -> Bool {
-  0 <= pair.first < pair.second < @colors.size
-    and (pair.contact is not none) == @network.meets(pair.first, pair.second)
-    and pair.difference == color.difference(@colors[pair.first], @colors[pair.second])
+// Whether it's two of the network's routes, and tells the truth about them in these colors.
+spec fn Pair.is_true_of(self, network: Network, colors: [Rgb]) -> Bool {
+  0 <= @first < @second < colors.size
+    and (@contact is not none) == network.meets(@first, @second)
+    and @difference == color.difference(colors[@first], colors[@second])
 }
 
 spec fn names(pairs: [Pair], first: Int, second: Int) -> Bool {
   any pair in pairs { pair.first == first and pair.second == second }
 }
 
-fn Palette.pairs(self) -> List<Pair> {
-  claim every pair in result { @has_pair(pair) }
-  claim every second in 0..@colors.size {
+fn measure_pairs(network: Network, colors: [Rgb]) -> List<Pair> {
+  claim every pair in result { pair.is_true_of(network, colors) }
+  claim every second in 0..colors.size {
     every first in 0..second { names(result, first, second) }
   }
 
   var pairs = List<Pair>()
-  for second in 0..@colors.size {
+  for second in 0..colors.size {
     for first in 0..second {
       // The pairs of all earlier routes stay in the list.
       invariant every done in 0..second {
         every other in 0..done { names(pairs, other, done) }
       }
 
-      difference = color.difference(@colors[first], @colors[second])
-      pairs.push(Pair { first, second, contact: @network.contact(first, second), difference })
+      difference = color.difference(colors[first], colors[second])
+      pairs.push(Pair { first, second, contact: network.contact(first, second), difference })
     }
   }
 
@@ -75,11 +76,12 @@ pub spec fn Palette.meets_minimum(self) -> Bool {
   }
 }
 
-// Every pair of routes is in one of these lists, and each list has its most alike pair first.
+// Every pair of routes is in one of the first three lists, and each has its most alike pair first.
 pub data Comparison {
-  short: List<Pair>,   // they meet, and differ by less than the minimum
-  enough: List<Pair>,  // they meet, and differ by at least the minimum
-  apart: List<Pair>,   // they never meet
+  short: List<Pair>,                  // they meet, and differ by less than the minimum
+  enough: List<Pair>,                 // they meet, and differ by at least the minimum
+  apart: List<Pair>,                  // they never meet
+  color_blind: List<SeenComparison>,  // one for each kind that she gave
 }
 
 pub fn Palette.compare(self) -> Comparison {
@@ -94,17 +96,45 @@ pub fn Palette.compare(self) -> Comparison {
 
   // There are no false alarms.
   claim every pair in result.short {
-    @has_pair(pair)
+    pair.is_true_of(@network, @colors)
       and @network.meets(pair.first, pair.second)
       and pair.difference < @network.minimum
   }
 
   claim result.short.is_empty() == @meets_minimum()
 
-  pairs = @pairs().sorted_by(pair => pair.difference)
+  pairs = measure_pairs(@network, @colors).sorted_by(pair => pair.difference)
   Comparison {
     short: pairs.filter(pair => pair.contact is not none and pair.difference < @network.minimum),
     enough: pairs.filter(pair => pair.contact is not none and pair.difference >= @network.minimum),
     apart: pairs.filter(pair => pair.contact is none),
+    color_blind: Kind.all.filter_map(kind => @compare_as_seen(kind)),
+  }
+}
+
+// The routes that meet, as they're seen with one kind of color blindness. The differences are as
+// seen too, and each list has its most alike pair first.
+pub data SeenComparison {
+  kind: Kind,
+  minimum: Difference,
+  short: List<Pair>,         // they have a new route, and differ by less than the minimum
+  enough: List<Pair>,        // they have a new route, and differ by at least the minimum
+  locked_alike: List<Pair>,  // they're both locked, and differ by less than the minimum
+}
+
+// Returns none if she gave no minimum for this kind.
+fn Palette.compare_as_seen(self, kind: Kind) -> SeenComparison? {
+  minimum = try @network.color_blind_minimums.get(kind)
+  pairs = measure_pairs(@network, @colors.map(rgb => kind.simulate(rgb)))
+    .filter(pair => pair.contact is not none)
+    .sorted_by(pair => pair.difference)
+  bound = pairs.filter(pair => not @network.are_both_locked(pair.first, pair.second))
+  locked = pairs.filter(pair => @network.are_both_locked(pair.first, pair.second))
+  SeenComparison {
+    kind,
+    minimum,
+    short: bound.filter(pair => pair.difference < minimum),
+    enough: bound.filter(pair => pair.difference >= minimum),
+    locked_alike: locked.filter(pair => pair.difference < minimum),
   }
 }

@@ -1,4 +1,4 @@
-import ./sketches { Sketch, gray }
+import ./sketches { KindMinimums, Sketch, gray }
 
 const black = "#000000"
 const white = "#ffffff"
@@ -26,7 +26,7 @@ test "locks hold, and each pair is in the right list once" (
 ) {
   count = sketch.routes.size
   palette = Palette(sketch.network(), proposed[..count])
-  Comparison { short, enough, apart } = palette.compare()
+  Comparison { short, enough, apart, .. } = palette.compare()
   expect short.size + enough.size + apart.size == count * (count - 1) / 2
   expect [short, enough, apart].all(pairs => pairs.map(pair => pair.difference).is_sorted())
   for second, route in sketch.routes {
@@ -44,4 +44,46 @@ test "locks hold, and each pair is in the right list once" (
       expect list.any(pair => pair.first == first and pair.second == second)
     }
   }
+}
+
+// This is written from the ticket's words, and shares only the measure with the program.
+fn plain_comparison(
+  sketch: Sketch,
+  colors: [Rgb],
+  kind: Kind,
+  minimum: Difference,
+) -> SeenComparison {
+  var seen = SeenComparison { kind, minimum, short: [], enough: [], locked_alike: [] }
+  for second, later in sketch.routes {
+    for first, earlier in sketch.routes[..second] {
+      if not sketch.meets(first, second) { continue }
+      difference = kind.difference(colors[first], colors[second])
+      pair = Pair { first, second, contact: sketch.network().contact(first, second), difference }
+      if earlier.locked is none or later.locked is none {
+        if difference < minimum { seen.short.push(pair) } else { seen.enough.push(pair) }
+      } else if difference < minimum {
+        seen.locked_alike.push(pair)
+      }
+    }
+  }
+
+  seen.short.sort_by(pair => pair.difference)
+  seen.enough.sort_by(pair => pair.difference)
+  seen.locked_alike.sort_by(pair => pair.difference)
+  seen
+}
+
+test "each kind that's given is compared as a plain model does" (
+  sketch: Sketch,
+  minimums: KindMinimums,
+  proposed: [NewColor; 5],
+) {
+  palette = Palette(sketch.color_blind_network(minimums), proposed[..sketch.routes.size])
+  var expected = List<SeenComparison>()
+  for index, kind in [Kind.protanopia, Kind.deuteranopia, Kind.tritanopia] {
+    minimum = minimums[index] else continue
+    expected.push(plain_comparison(sketch, palette.colors, kind, Difference(minimum)))
+  }
+
+  expect palette.compare().color_blind == expected
 }

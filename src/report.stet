@@ -60,9 +60,8 @@ pub fn verdict(palette: Palette, comparison: Comparison) -> Text {
 
 // Says how a pair meets, and whether the search had any say in its colors.
 pub fn remark(palette: Palette, pair: Pair) -> Text {
-  routes = palette.network.routes
   phrase = pair.contact?.phrase else "never meet"
-  is_fixed = routes[pair.first].locked is not none and routes[pair.second].locked is not none
+  is_fixed = palette.network.are_both_locked(pair.first, pair.second)
   if is_fixed { "{phrase}, both locked" } else { phrase }
 }
 

@@ -1,6 +1,7 @@
 // Small generated networks, with so few stops that their routes often meet.
 import ./candidates { Hls, NewColor }
 import ./color { Difference, Rgb }
+import ./color_blindness { Kind }
 import ./network { Network }
 
 pub type Stop = ash | birch | cedar | dock | elm | fort
@@ -29,6 +30,19 @@ pub fn Sketch.json(self) -> Text {
 }
 
 pub fn Sketch.network(self) -> Network { Network.parse(@json()) }
+
+// A minimum or none for protanopia, deuteranopia and tritanopia.
+pub type KindMinimums = [KindMinimum?; 3]
+pub type KindMinimum = Int where 0 <= it <= 60
+
+pub fn with_minimums(source: Str, minimums: Str) -> Text {
+  "\{\"color_blind_minimums\": \{{minimums}}, {source.trim_prefix("\{")}"
+}
+
+pub fn Sketch.color_blind_network(self, minimums: KindMinimums) -> Network {
+  given = Kind.all.filter_map(kind => minimums[Int(kind)].map(each => "\"{kind.name}\": {each}"))
+  Network.parse(with_minimums(@json(), given.join(",")))
+}
 
 pub fn gray() -> NewColor {
   candidates.new_colors([Hls { hue: 0.0, lightness: 99.0 / 255.0, saturation: 0.0 }])[0]
