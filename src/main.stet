@@ -45,13 +45,14 @@ spec fn was_proposed(options: Options, palette: Palette) -> Bool {
 }
 
 // Whether that palette's report was all that was printed, any sheet that she asked for was saved,
-// and the exit code says whether the palette meets her minimum.
+// and the exit code says whether the palette meets all her minimums.
 spec fn was_reported(options: Options, exit_code: u8) -> Bool {
   any anneal.propose returned palette {
     was_proposed(options, palette)
       and io.printed() == report.write(palette, palette.compare(), options.seed).bytes
       and (options.sheet is none or io.save returned _)
-      and exit_code == if palette.meets_minimum() { 0 } else { 1 }
+      and exit_code
+        == if palette.meets_minimum() and palette.meets_color_blind_minimums() { 0 } else { 1 }
   }
 }
 
@@ -119,7 +120,8 @@ fn run(options: Options) -> Status {
     }
   }
 
-  if comparison.short.is_empty() { :minimum_met } else { :falls_short }
+  is_met = comparison.short.is_empty() and not comparison.has_color_blind_shortfall()
+  if is_met { :minimum_met } else { :falls_short }
 }
 
 fn main() -> u8 {

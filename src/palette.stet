@@ -76,12 +76,41 @@ pub spec fn Palette.meets_minimum(self) -> Bool {
   }
 }
 
+// Whether two routes meet, and differ by less than a kind's minimum as they're seen with it.
+spec fn Palette.looks_alike(self, kind: Kind, first: Int, second: Int) -> Bool {
+  0 <= first < second < @colors.size
+    and @network.meets(first, second)
+    and @network.color_blind_minimums.get(kind) is some(minimum)
+    and color.difference(kind.simulate(@colors[first]), kind.simulate(@colors[second])) < minimum
+}
+
+spec fn Palette.is_new(self, route: Int) -> Bool {
+  0 <= route < @network.routes.size and @network.routes[route].locked is none
+}
+
+spec fn Palette.falls_short_with(self, kind: Kind, first: Int, second: Int) -> Bool {
+  @looks_alike(kind, first, second) and (@is_new(first) or @is_new(second))
+}
+
+// Whether a new route and any route that it meets differ by each color-blind minimum.
+pub spec fn Palette.meets_color_blind_minimums(self) -> Bool {
+  every kind in Kind.all {
+    every second in 0..@colors.size {
+      every first in 0..second { not @falls_short_with(kind, first, second) }
+    }
+  }
+}
+
 // Every pair of routes is in one of the first three lists, and each has its most alike pair first.
 pub data Comparison {
   short: List<Pair>,                  // they meet, and differ by less than the minimum
   enough: List<Pair>,                 // they meet, and differ by at least the minimum
   apart: List<Pair>,                  // they never meet
   color_blind: List<SeenComparison>,  // one for each kind that she gave
+}
+
+pub fn Comparison.has_color_blind_shortfall(self) -> Bool {
+  @color_blind.any(seen => not seen.short.is_empty())
 }
 
 pub fn Palette.compare(self) -> Comparison {

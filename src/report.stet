@@ -1,11 +1,12 @@
 // The palette, its weakest pairs and any stops that may be misspelled, as text for a terminal.
 import unicode
 import ./network { NearMiss, Network, Route }
-import ./palette { Comparison, Pair, Palette }
+import ./palette { Comparison, Pair, Palette, SeenComparison }
 
 // Every pair that falls short is listed. Of the others, only this many of each kind are.
 const closest_meeting = 5
 const closest_apart = 3
+const closest_as_seen = 3
 
 pub fn write(palette: Palette, comparison: Comparison, seed: u64) -> Text {
   // It begins with the seed, each route's color, the verdict and then every pair that falls short.
@@ -38,6 +39,7 @@ pub fn write(palette: Palette, comparison: Comparison, seed: u64) -> Text {
       palette,
       comparison.apart.first_items(closest_apart),
     )
+    + color_blind_parts(palette, comparison)
     + near_miss_section(palette.network)
 }
 
@@ -58,6 +60,32 @@ pub fn verdict(palette: Palette, comparison: Comparison) -> Text {
     + "{meeting.with_noun("pair", "pairs")} of neighboring routes."
 }
 
+pub fn seen_verdict(seen: SeenComparison) -> Text {
+  bound = seen.short.size + seen.enough.size
+  if bound == 0 { return "With {seen.kind.name}, no new route meets another." }
+  outcome = if seen.short.is_empty() { "met" } else { "NOT met" }
+  count = if seen.short.is_empty() { bound } else { seen.short.size }
+  "With {seen.kind.name}, the minimum of {seen.minimum} is {outcome} by {count.with_commas()} of "
+    + "{bound.with_noun("pair", "pairs")} with a new route."
+}
+
+pub data PairList { title: Text, pairs: [Pair], is_under_minimum: Bool }
+
+// The lists that follow a kind's verdict, both here and on the sheet.
+pub fn seen_lists(seen: SeenComparison) -> [PairList; 3] {
+  kind = seen.kind.name
+  closest = seen.enough.first_items(closest_as_seen)
+  [
+    PairList { title: "Falling short with {kind}", pairs: seen.short, is_under_minimum: true },
+    PairList { title: "Closest that pass with {kind}", pairs: closest, is_under_minimum: false },
+    PairList {
+      title: "Locked and alike with {kind}",
+      pairs: seen.locked_alike,
+      is_under_minimum: true,
+    },
+  ]
+}
+
 // Says how a pair meets, and whether the search had any say in its colors.
 pub fn remark(palette: Palette, pair: Pair) -> Text {
   phrase = pair.contact?.phrase else "never meet"
@@ -68,6 +96,18 @@ pub fn remark(palette: Palette, pair: Pair) -> Text {
 fn section(title: Str, palette: Palette, pairs: [Pair]) -> Text {
   if pairs.is_empty() { return "" }
   "\n{title}:\n{pair_table(palette, pairs)}"
+}
+
+fn color_blind_parts(palette: Palette, comparison: Comparison) -> Text {
+  var parts = ""
+  for seen in comparison.color_blind { parts += color_blind_part(palette, seen) }
+  parts
+}
+
+fn color_blind_part(palette: Palette, seen: SeenComparison) -> Text {
+  var part = "\n{seen_verdict(seen)}\n"
+  for list in seen_lists(seen) { part += section(list.title, palette, list.pairs) }
+  part
 }
 
 fn near_miss_section(map: Network) -> Text {

@@ -56,3 +56,27 @@ test "nearly alike stops are shown as typed, lined up, and can't control the ter
       + "A\u{fffd}  Elm\u{fffd}Row      C  \u{fffd}elm-row\n"
   )
 }
+
+test "every pair that falls short with a kind is listed, and ties are in the usual order" {
+  source = `{"minimum_difference": 0, "color_blind_minimums": {"tritanopia": 30}, "routes": [`
+    + `{"name": "A", "stops": ["x"]}, {"name": "B", "stops": ["x"]}, {"name": "C", "stops": ["x"]},`
+    + `{"name": "D", "stops": ["x", "y"]}, {"name": "W", "stops": ["y"], "locked": "#ffffff"}]}`
+  expected = """
+    With tritanopia, the minimum of 30.00 is NOT met by 6 of 7 pairs with a new route.
+
+    Falling short with tritanopia:
+    0.00  A  B  share a stop
+    0.00  A  C  share a stop
+    0.00  B  C  share a stop
+    0.00  A  D  share a stop
+    0.00  B  D  share a stop
+    0.00  C  D  share a stop
+
+    Closest that pass with tritanopia:
+    44.37  D  W  share a stop
+
+    """
+
+  palette = Palette(Network.parse(source), List.filled(5, gray()))
+  expect write(palette, palette.compare(), 1).cut_text("never meet\n\n").1 == expected
+}
