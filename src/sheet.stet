@@ -1,9 +1,11 @@
 // The swatch sheet: an SVG picture of the palette, and of each two routes that meet, side by side.
+// It goes on to simulate each kind of color blindness that has a minimum.
 import markup
 import unicode
 import ./color { Rgb }
+import ./color_blindness { Kind }
 import ./network { Contact }
-import ./palette { Comparison, Pair, Palette }
+import ./palette { Comparison, Pair, Palette, SeenComparison }
 import ./report
 
 const margin = 32
@@ -30,10 +32,11 @@ pub fn draw(palette: Palette, comparison: Comparison, seed: u64) -> Text {
     14,
     if comparison.short.is_empty() { ink } else { warning },
   )
-  page.add_grid(
-    List.filled_by(palette.colors.size, route => swatch(palette, route, 0, card_width)),
-    swatch_height,
-  )
+  for seen in comparison.color_blind {
+    if not seen.short.is_empty() { page.add_line(report.seen_verdict(seen), 14, warning) }
+  }
+
+  page.add_swatches(palette)
   if not comparison.short.is_empty() {
     page.add_line("Falling short", 18, warning)
     page.add_grid(comparison.short.map(pair => card(palette, pair, warning)), card_height)
@@ -44,6 +47,8 @@ pub fn draw(palette: Palette, comparison: Comparison, seed: u64) -> Text {
     page.add_grid(comparison.enough.map(pair => card(palette, pair, hairline)), card_height)
   }
 
+  for seen in comparison.color_blind { page.add_simulation(palette, seen) }
+
   height = page.bottom + gap
   picture: Html = """
     <svg xmlns="http://www.w3.org/2000/svg" width="{page_width}" height="{height}" viewBox="0 0 {page_width} {height}" font-family="Helvetica, Arial, sans-serif">
@@ -53,6 +58,30 @@ pub fn draw(palette: Palette, comparison: Comparison, seed: u64) -> Text {
     """
 
   picture.xml()
+}
+
+fn Page.add_simulation(edit self, palette: Palette, seen: SeenComparison) {
+  @add_line("Simulated {seen.kind.name}", 26, ink)
+  @add_line(
+    "The colors in this part are simulated, and aren't for the map. Each code is the true color's.",
+    14,
+    ink,
+  )
+  @add_line(report.seen_verdict(seen), 14, if seen.short.is_empty() { ink } else { warning })
+  @add_swatches(palette, seen.kind)
+  for list in report.seen_lists(seen) {
+    if list.pairs.is_empty() { continue }
+    (heading, border) = if list.is_under_minimum { (warning, warning) } else { (ink, hairline) }
+    @add_line(list.title, 18, heading)
+    @add_grid(list.pairs.map(pair => card(palette, pair, border, seen.kind)), card_height)
+  }
+}
+
+fn Page.add_swatches(edit self, palette: Palette, seen_with: Kind? = none) {
+  @add_grid(
+    List.filled_by(palette.colors.size, route => swatch(palette, route, 0, card_width, seen_with)),
+    swatch_height,
+  )
 }
 
 fn Page.add_line(edit self, words: Str, size: Int, fill: Rgb) {
@@ -73,13 +102,15 @@ fn Page.add_grid(edit self, cells: [Html], cell_height: Int) {
 }
 
 // Two swatches that touch, above the same colors as thin lines, which are harder to tell apart.
-fn card(palette: Palette, pair: Pair, border: Rgb) -> Html {
+fn card(palette: Palette, pair: Pair, border: Rgb, seen_with: Kind? = none) -> Html {
   half = card_width / 2
+  first = shown(palette.colors[pair.first], seen_with)
+  second = shown(palette.colors[pair.second], seen_with)
   parts: List<Html> = [
     "<rect x=\"0.5\" y=\"0.5\" width=\"{card_width - 1}\" height=\"{card_height - 1}\" fill=\"none\" stroke=\"{border}\"/>",
-    swatch(palette, pair.first, 0, half),
-    swatch(palette, pair.second, half, half),
-    junction(pair.contact, palette.colors[pair.first], palette.colors[pair.second]),
+    swatch(palette, pair.first, 0, half, seen_with),
+    swatch(palette, pair.second, half, half, seen_with),
+    junction(pair.contact, first, second),
     label("{pair.difference}", half + 10, 88, 18, ink, half - 20),
     label(report.remark(palette, pair), half + 10, 107, 11, ink, half - 12),
   ]
@@ -87,11 +118,17 @@ fn card(palette: Palette, pair: Pair, border: Rgb) -> Html {
   Html.join(parts)
 }
 
-fn swatch(palette: Palette, index: Int, left: Int, width: Int) -> Html {
-  (route, fill) = (palette.network.routes[index], palette.colors[index])
+fn shown(rgb: Rgb, seen_with: Kind?) -> Rgb {
+  if seen_with is some(kind) { kind.simulate(rgb) } else { rgb }
+}
+
+// She copies the codes, so a simulated swatch has its true color's.
+fn swatch(palette: Palette, index: Int, left: Int, width: Int, seen_with: Kind? = none) -> Html {
+  (route, true_color) = (palette.network.routes[index], palette.colors[index])
+  fill = shown(true_color, seen_with)
   lettering = if fill.lab().lightness > 52.0 { ink } else { paper }
   name = label(route.name, left + 10, 24, 15, lettering, width - 20)
-  details = label("{fill} {report.status(route)}", left + 10, 43, 12, lettering, width - 20)
+  details = label("{true_color} {report.status(route)}", left + 10, 43, 12, lettering, width - 20)
   "<rect x=\"{left}\" width=\"{width}\" height=\"{swatch_height}\" fill=\"{fill}\"/>{name}{details}"
 }
 

@@ -1,7 +1,7 @@
 import json
 import ./candidates { NewColor }
 import ./network { Network }
-import ./sketches { Sketch, gray }
+import ./sketches { KindMinimums, Sketch, gray }
 
 fn drawn(palette: Palette) -> Text { draw(palette, palette.compare(), 1) }
 
@@ -29,6 +29,71 @@ test "the sheet has each route, then each meeting pair side by side" (
   }
 
   expect drawn(palette).contains(">Falling short<") == not comparison.short.is_empty()
+}
+
+// The lines of the picture that hold its headings, swatches and cards, from the top down.
+fn contents(picture: Str) -> List<Str> {
+  picture.lines().filter(line => line.starts_with("<text ") or line.starts_with("<g "))
+}
+
+// A swatch or a card, without its place on the page or the headings above it.
+fn cell_of(line: Str) -> Str { line.cut_text("<g ").1?.cut('>').1 else "" }
+
+fn has_swatch(cell: Str, width: Int, route: Int, true_color: Rgb, kind: Kind) -> Bool {
+  cell.split_text("<rect ").any(part => {
+    part.contains("width=\"{width}\" height=\"56\" fill=\"{kind.simulate(true_color)}\"/>")
+      and part.contains(">R{route}<")
+      and part.contains(">{true_color} ")
+  })
+}
+
+test "after the usual content, each kind has its verdict, swatches and cards as seen" (
+  sketch: Sketch,
+  minimums: KindMinimums,
+  proposed: [NewColor; 5],
+) {
+  usual = drawn(Palette(sketch.network(), proposed[..sketch.routes.size]))
+  palette = Palette(sketch.color_blind_network(minimums), proposed[..sketch.routes.size])
+  picture = drawn(palette)
+  lines = contents(picture)
+  var at = 0
+  for line in contents(usual) {
+    expect cell_of(lines[at]) == cell_of(line)
+    at += 1
+  }
+
+  for seen in palette.compare().color_blind {
+    verdict = ">{report.seen_verdict(seen)}<"
+    expect lines[0].contains(verdict) == verdict.contains("NOT met")
+    expect lines[at].contains(">Simulated {seen.kind.name}<") and lines[at].contains(verdict)
+    for route, color in palette.colors {
+      expect has_swatch(lines[at], 320, route, color, seen.kind)
+      at += 1
+    }
+
+    lists = [
+      ("Falling short", seen.short[..]),
+      ("Closest that pass", seen.enough.first_items(3)),
+      ("Locked and alike", seen.locked_alike[..]),
+    ]
+
+    for (title, pairs) in lists {
+      heading = ">{title} with {seen.kind.name}<"
+      expect picture.contains(heading) == not pairs.is_empty()
+      for index, pair in pairs {
+        expect lines[at].contains(heading) == (index == 0)
+        expect lines[at].contains(">{pair.difference}<")
+        for route in [pair.first, pair.second] {
+          expect has_swatch(lines[at], 160, route, palette.colors[route], seen.kind)
+          expect lines[at].contains("stroke=\"{seen.kind.simulate(palette.colors[route])}\"")
+        }
+
+        at += 1
+      }
+    }
+  }
+
+  expect at == lines.size
 }
 
 test "a route's name can't break the picture" {
