@@ -3,10 +3,12 @@
 // Each round draws a batch of candidates for every unlocked route, has Python convert the batch,
 // and offers the candidates one at a time. They're rounded before they're scored, so rounding can't
 // spoil a palette afterward.
+part anneal_color_blind
+
 import math { tau }
 import random { Rng }
 import ./candidates { Hls, NewColor }
-import ./color { Lab }
+import ./color { Difference, Lab, Rgb }
 import ./converter { Converter }
 import ./network { Network }
 import ./palette { Palette }
@@ -26,15 +28,17 @@ const out_of_reach = 125.0
 
 // A route, as the search sees it.
 data Line {
-  route: Int,          // its position in the network
-  meets: List<Bool>,   // for each line
-  origin: Hls?,        // the candidate that its color came from, or none if it's locked
-  favorite: F64?,      // the direction in CIELAB that it leans toward, in radians
-  proposed: NewColor,  // unused if it's locked
-  lab: Lab,            // its locked or proposed color
+  route: Int,            // its position in the network
+  meets: List<Bool>,     // for each line
+  origin: Hls?,          // the candidate that its color came from, or none if it's locked
+  favorite: F64?,        // the direction in CIELAB that it leans toward, in radians
+  proposed: NewColor,    // unused if it's locked
+  lab: Lab,              // its locked or proposed color
+  seen: List<Lab> = [],  // the same, as it's seen with each kind in the search's goal
 }
 
-type Search { target: F64, lines: List<Line>, rng: Rng }
+// There's no goal until the usual search has ended, so color-blind minimums can't affect that.
+type Search { target: F64, lines: List<Line>, rng: Rng, goal: ColorBlindGoal? = none }
 
 // The list of ports keeps out the clock and all randomness but the seed's.
 pub fn propose(network: Network, seed: u64, rounds: Size = usual_rounds) -> Palette uses Converter {
@@ -48,21 +52,27 @@ pub fn propose(network: Network, seed: u64, rounds: Size = usual_rounds) -> Pale
     search.anneal(rounds)
   }
 
-  Palette(network, search.lines.sorted_by(line => line.route).map(line => line.proposed))
+  usual = search.palette(network)
+  search.adapt_for_color_blindness(usual, rounds)
+}
+
+fn Search.palette(self, map: Network) -> Palette {
+  Palette(map, @lines.sorted_by(line => line.route).map(line => line.proposed))
 }
 
 // Heats and cools the lines, and leaves them at the best palette that they had along the way.
 fn Search.anneal(edit self, rounds: Size) {
   var best = @lines, best_score = @score()
   for round in 0..rounds {
-    progress = F64(round) / F64(rounds)
-    @run_round(first_temperature * (last_temperature / first_temperature).pow(progress))
+    @run_round(cooled(first_temperature, F64(round) / F64(rounds)))
     score = @score()
     if score.is_better_than(best_score) { (best, best_score) = (copy @lines, score) }
   }
 
   @lines = best
 }
+
+fn cooled(start: F64, progress: F64) -> F64 { start * (last_temperature / start).pow(progress) }
 
 // The lines are put in order of name, so that reordering the file doesn't change the palette.
 fn Search.new(map: Network, seed: u64) -> Search {
@@ -98,16 +108,17 @@ fn Search.run_round(edit self, temperature: F64) {
 
   converted = candidates.new_colors(batch)
   for turn, index in movable {
-    var cost = @line_cost(index, @lines[index].lab, F64.infinity())
+    var cost = @line_cost(index, @lines[index].lab, @lines[index].seen, F64.infinity())
     for at in turn * candidates_per_route..(turn + 1) * candidates_per_route {
       // Metropolis's rule. Drawing the limit first lets a hopeless candidate be dropped early.
       limit = cost - temperature * (1.0 - @rng.float()).ln()
       lab = converted[at].rgb.lab()
-      new_cost = @line_cost(index, lab, limit)
+      seen = @as_seen(converted[at].rgb)
+      new_cost = @line_cost(index, lab, seen, limit)
       if new_cost > limit { continue }
       cost = new_cost
       edit line = @lines[index]
-      (line.origin, line.proposed, line.lab) = (batch[at], converted[at], lab)
+      (line.origin, line.proposed, line.lab, line.seen) = (batch[at], converted[at], lab, seen)
     }
   }
 }
@@ -139,11 +150,18 @@ fn reflect(value: F64, low: F64, high: F64) -> F64 {
 }
 
 // What it would cost to give a line this color. It stops adding once it's over the limit.
-fn Search.line_cost(self, index: Int, lab: Lab, limit: F64) -> F64 {
+fn Search.line_cost(self, index: Int, lab: Lab, seen: [Lab], limit: F64) -> F64 {
   var cost = style_cost(lab) + @lines[index].whim_cost(lab)
   for other, line in @lines {
     if cost > limit { break }
-    if other != index { cost += @pair_cost(lab, line.lab, line.meets[index]) }
+    if other == index { continue }
+    if line.meets[index] and @goal is some(goal) {
+      distance = color.ciede2000(lab, line.lab)
+      cost += @meeting_cost(distance) + goal.ordinary_cost(index, other, distance)
+      if cost <= limit { cost += goal.seen_cost(seen, line.seen) }
+    } else {
+      cost += @pair_cost(lab, line.lab, line.meets[index])
+    }
   }
 
   cost
@@ -155,6 +173,10 @@ fn Search.pair_cost(self, first: Lab, second: Lab, is_meeting: Bool) -> F64 {
   if not is_meeting and are_plainly_unlike(first, second) { return 0.0 }
   distance = color.ciede2000(first, second)
   if not is_meeting { return 0.5 * (-distance / 4.0).exp() }
+  @meeting_cost(distance)
+}
+
+fn Search.meeting_cost(self, distance: F64) -> F64 {
   (-distance / 8.0).exp() + 0.4 * (max(@target - distance, 0.0) / 4.0).expm1()
 }
 

@@ -537,6 +537,24 @@ test "a color-blind minimum doesn't bind routes that never meet" with scenarios 
   expect_run(source, CommandResult { stdout: expected }, "--seed 2")
 }
 
+test "a color-blind shortfall alone gives exit code 1, and is on the sheet" with scenarios {
+  source = """
+    \{"minimum_difference": 20, "color_blind_minimums": \{"protanopia": 5, "tritanopia": 200},
+      "routes": [
+        \{"name": "Red", "locked": "#da291c", "stops": ["Docks"]},
+        \{"name": "Ferry", "stops": ["Docks"]}]}
+    """
+
+  verdict = "With tritanopia, the minimum of 200.00 is NOT met by 1 of 1 pair with a new route."
+  with_tool(() => {
+    write_file("typed", source)
+    outcome = run_command("typed --sheet out.svg")
+    expect outcome.exit_code == 1 and outcome.stdout.count("NOT met") == 1
+    expect outcome.stdout.contains("\n\n{verdict}\n\nFalling short with tritanopia:\n")
+    expect read_file("out.svg")?.count(verdict) == 2
+  })
+}
+
 test "a bad color-blind minimum is explained, and the exit code is 2" with scenarios {
   (minimums, message) = each(
     (
