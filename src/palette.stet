@@ -81,7 +81,7 @@ spec fn Palette.looks_alike(self, kind: Kind, first: Int, second: Int) -> Bool {
   0 <= first < second < @colors.size
     and @network.meets(first, second)
     and @network.color_blind_minimums.get(kind) is some(minimum)
-    and color.difference(kind.simulate(@colors[first]), kind.simulate(@colors[second])) < minimum
+    and kind.difference(@colors[first], @colors[second]) < minimum
 }
 
 spec fn Palette.is_new(self, route: Int) -> Bool {
@@ -94,7 +94,7 @@ spec fn Palette.falls_short_with(self, kind: Kind, first: Int, second: Int) -> B
 
 // Whether a new route and any route that it meets differ by each color-blind minimum.
 pub spec fn Palette.meets_color_blind_minimums(self) -> Bool {
-  every kind in Kind.all {
+  every kind: Kind {
     every second in 0..@colors.size {
       every first in 0..second { not @falls_short_with(kind, first, second) }
     }
@@ -132,12 +132,18 @@ pub fn Palette.compare(self) -> Comparison {
 
   claim result.short.is_empty() == @meets_minimum()
 
+  // The same goes for each kind of color blindness that she gave, and no other kind is compared.
+  claim @has_seen_comparisons(result.color_blind)
+  claim result.has_color_blind_shortfall() == not @meets_color_blind_minimums() by {
+    finds_any_shortfall(self, result.color_blind)
+  }
+
   pairs = measure_pairs(@network, @colors).sorted_by(pair => pair.difference)
   Comparison {
     short: pairs.filter(pair => pair.contact is not none and pair.difference < @network.minimum),
     enough: pairs.filter(pair => pair.contact is not none and pair.difference >= @network.minimum),
     apart: pairs.filter(pair => pair.contact is none),
-    color_blind: Kind.all.filter_map(kind => @compare_as_seen(kind)),
+    color_blind: @compare_each_kind(),
   }
 }
 
@@ -151,12 +157,81 @@ pub data SeenComparison {
   locked_alike: List<Pair>,  // they're both locked, and differ by less than the minimum
 }
 
-// Returns none if she gave no minimum for this kind.
-fn Palette.compare_as_seen(self, kind: Kind) -> SeenComparison? {
-  minimum = try @network.color_blind_minimums.get(kind)
-  pairs = measure_pairs(@network, @colors.map(rgb => kind.simulate(rgb)))
+// Whether it names each pair that falls short with its kind, and each locked pair that's under the
+// minimum, with their differences as seen, and names no other.
+spec fn Palette.has_seen_comparison(self, seen: SeenComparison) -> Bool {
+  @network.color_blind_minimums.get(seen.kind) == seen.minimum
+    and (every second in 0..@colors.size {
+      every first in 0..second {
+        if @falls_short_with(seen.kind, first, second) {
+          names(seen.short, first, second)
+        } else if @looks_alike(seen.kind, first, second) {
+          names(seen.locked_alike, first, second)
+        }
+      }
+    })
+    and (every pair in seen.short {
+      @falls_short_with(seen.kind, pair.first, pair.second)
+        and pair.difference == seen.kind.difference(@colors[pair.first], @colors[pair.second])
+    })
+    and (every pair in seen.locked_alike {
+      @looks_alike(seen.kind, pair.first, pair.second)
+        and not (@is_new(pair.first) or @is_new(pair.second))
+        and pair.difference == seen.kind.difference(@colors[pair.first], @colors[pair.second])
+    })
+}
+
+spec fn Palette.has_seen_comparisons(self, comparisons: [SeenComparison]) -> Bool {
+  (every seen in comparisons { @has_seen_comparison(seen) })
+    and (every kind: Kind {
+      if @network.color_blind_minimums.get(kind) is not none {
+        any seen in comparisons { seen.kind == kind }
+      }
+    })
+}
+
+proof fn finds_any_shortfall(palette: Palette, comparisons: [SeenComparison]) {
+  require palette.has_seen_comparisons(comparisons)
+  claim (every seen in comparisons { seen.short.size == 0 }) == palette.meets_color_blind_minimums()
+
+  prove every seen in comparisons {
+    if seen.short.size > 0 {
+      palette.falls_short_with(seen.kind, seen.short[0].first, seen.short[0].second)
+    }
+  }
+}
+
+fn Palette.compare_each_kind(self) -> List<SeenComparison> {
+  claim @has_seen_comparisons(result)
+
+  Kind.all.filter_map(kind => @compare_as_seen(kind))
+}
+
+fn Palette.meetings_as_seen(self, kind: Kind) -> List<Pair> {
+  claim every pair in result {
+    0 <= pair.first < pair.second < @colors.size
+      and @network.meets(pair.first, pair.second)
+      and pair.difference == kind.difference(@colors[pair.first], @colors[pair.second])
+  }
+
+  claim every second in 0..@colors.size {
+    every first in 0..second {
+      if @network.meets(first, second) { names(result, first, second) }
+    }
+  }
+
+  measure_pairs(@network, @colors.map(rgb => kind.simulate(rgb)))
     .filter(pair => pair.contact is not none)
     .sorted_by(pair => pair.difference)
+}
+
+// Returns none if she gave no minimum for this kind.
+fn Palette.compare_as_seen(self, kind: Kind) -> SeenComparison? {
+  claim (result is none) == (@network.color_blind_minimums.get(kind) is none)
+  claim if result is some(seen) { seen.kind == kind and @has_seen_comparison(seen) }
+
+  minimum = try @network.color_blind_minimums.get(kind)
+  pairs = @meetings_as_seen(kind)
   bound = pairs.filter(pair => not @network.are_both_locked(pair.first, pair.second))
   locked = pairs.filter(pair => @network.are_both_locked(pair.first, pair.second))
   SeenComparison {
