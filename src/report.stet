@@ -19,6 +19,11 @@ pub fn write(palette: Palette, comparison: Comparison, seed: u64) -> Text {
       }
   )
 
+  // Each kind's part comes after that, and only the near misses follow them.
+  claim result.ends_with(
+    color_blind_parts(palette, comparison) + near_miss_section(palette.network)
+  )
+
   // It ends with every near miss, if there are any.
   claim palette.network.near_misses().is_empty()
     or result.ends_with(
@@ -61,6 +66,9 @@ pub fn verdict(palette: Palette, comparison: Comparison) -> Text {
 }
 
 pub fn seen_verdict(seen: SeenComparison) -> Text {
+  claim result.starts_with("With {seen.kind.name}, the minimum of {seen.minimum} is NOT met")
+    == not seen.short.is_empty()
+
   bound = seen.short.size + seen.enough.size
   if bound == 0 { return "With {seen.kind.name}, no new route meets another." }
   outcome = if seen.short.is_empty() { "met" } else { "NOT met" }
@@ -99,12 +107,24 @@ fn section(title: Str, palette: Palette, pairs: [Pair]) -> Text {
 }
 
 fn color_blind_parts(palette: Palette, comparison: Comparison) -> Text {
+  claim every seen in comparison.color_blind { result.contains(color_blind_part(palette, seen)) }
+
   var parts = ""
   for seen in comparison.color_blind { parts += color_blind_part(palette, seen) }
   parts
 }
 
 fn color_blind_part(palette: Palette, seen: SeenComparison) -> Text {
+  // It begins with the verdict and then every pair that falls short.
+  claim result.starts_with(
+    "\n{seen_verdict(seen)}\n"
+      + if seen.short.is_empty() {
+        ""
+      } else {
+        "\nFalling short with {seen.kind.name}:\n{pair_table(palette, seen.short)}"
+      }
+  )
+
   var part = "\n{seen_verdict(seen)}\n"
   for list in seen_lists(seen) { part += section(list.title, palette, list.pairs) }
   part
