@@ -43,6 +43,9 @@ type Search { target: F64, lines: List<Line>, rng: Rng, goal: ColorBlindGoal? = 
 // The list of ports keeps out the clock and all randomness but the seed's.
 pub fn propose(network: Network, seed: u64, rounds: Size = usual_rounds) -> Palette uses Converter {
   claim if succeeds { identical(result.network, network) }
+  claim if succeeds {
+    any Search.adapt_for_color_blindness returned adapted { identical(result, adapted) }
+  }
 
   var search = Search.new(network, seed)
   search.anneal(rounds)

@@ -26,6 +26,12 @@ data ColorBlindGoal {
 }
 
 fn Search.adapt_for_color_blindness(edit self, usual: Palette, rounds: Size) -> Palette {
+  claim if succeeds { identical(result.network, usual.network) }
+  claim if usual.meets_color_blind_minimums() { succeeds and identical(result, usual) }
+
+  // The ordinary minimum comes first, pair by pair.
+  claim if succeeds { result.is_no_worse_than(usual) }
+
   if not usual.compare().has_color_blind_shortfall() { return usual }
   @set_goal(usual)
   if not @run_stage(:varied, rounds).meets_every_minimum() {
@@ -34,7 +40,10 @@ fn Search.adapt_for_color_blindness(edit self, usual: Palette, rounds: Size) -> 
   }
 
   _ = @run_stage(:polishing, rounds / 2)
-  @palette(usual.network)
+
+  // The floors should see to this, but the rule doesn't rely on the search.
+  adapted = @palette(usual.network)
+  if adapted.has_lost_ground(usual) { usual } else { adapted }
 }
 
 fn Search.set_goal(edit self, usual: Palette) {

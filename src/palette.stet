@@ -76,6 +76,29 @@ pub spec fn Palette.meets_minimum(self) -> Bool {
   }
 }
 
+// Whether all routes that meet differ by the minimum, or by at least as much as they did before.
+pub spec fn Palette.is_no_worse_than(self, before: Palette) -> Bool {
+  @colors.size == before.colors.size and every second in 0..@colors.size {
+    every first in 0..second {
+      if @network.meets(first, second) {
+        color.difference(@colors[first], @colors[second])
+          >= min(@network.minimum, color.difference(before.colors[first], before.colors[second]))
+      }
+    }
+  }
+}
+
+// Whether any pair is under the ordinary minimum, and closer than it was before.
+pub fn Palette.has_lost_ground(self, before: Palette) -> Bool {
+  require @colors.size == before.colors.size
+  claim result == not @is_no_worse_than(before)
+
+  measure_pairs(@network, @colors).any(pair => {
+    earlier = color.difference(before.colors[pair.first], before.colors[pair.second])
+    pair.contact is not none and pair.difference < @network.minimum and pair.difference < earlier
+  })
+}
+
 // Whether two routes meet, and differ by less than a kind's minimum as they're seen with it.
 spec fn Palette.looks_alike(self, kind: Kind, first: Int, second: Int) -> Bool {
   0 <= first < second < @colors.size

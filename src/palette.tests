@@ -87,3 +87,10 @@ test "each kind that's given is compared as a plain model does" (
 
   expect palette.compare().color_blind == expected
 }
+
+test "ground is lost only by a pair that's under the minimum, and closer than it was" {
+  (near, far) = ("#333333", "#555555")
+  expect two_routes("50", black, near).has_lost_ground(two_routes("50", black, each(far, white)))
+  expect not two_routes("50", black, far).has_lost_ground(two_routes("50", black, each(near, far)))
+  expect not two_routes("5", black, near).has_lost_ground(two_routes("5", black, white))
+}
