@@ -214,6 +214,7 @@ fn NetworkFile.crossed_positions(self) -> Set<(Int, Int)> {
         and route_key(crossing.0) != route_key(crossing.1)
     }
 
+    // No crossing so far has been made up, or lost.
     invariant every pair in crossings { @lists_crossing(pair.0, pair.1) }
     invariant every crossing in @crossings[..done] {
       positions.get(route_key(crossing.0)) is some(from)
