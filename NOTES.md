@@ -1,7 +1,9 @@
 # Notes
 
 ## Open questions about the spec
-None.
+- When new routes can't reach the ordinary minimum, may a pair that's already short of it get a little
+  closer, to help color-blind riders? "The ordinary one comes first" is taken to mean no, so such
+  routes can barely move. By rule 4, another answer should come before seeds are saved with the field.
 
 ## Rules that must always hold
 1. A color that I locked never changes. The colors that riders know are the locked ones.

@@ -2,7 +2,8 @@
 
 Chooses colors for a transit map, keeping routes that cross or share track easy to tell apart.
 It proposes a palette by simulated annealing, names the pairs most likely to be confused, and draws
-a swatch sheet with neighboring routes side by side.
+a swatch sheet with neighboring routes side by side. It can keep them apart for color-blind riders
+too.
 
 ## Running it
 Building needs Python 3.11 or later and a C compiler. Keep tmp/main.foreign beside the program.
@@ -41,12 +42,12 @@ A network is a JSON file:
 - No other difference is pointed out. "Main St" and "Main Street" aren't nearly alike, and nor are
   "Łódź" and "Lodz", since Ł is a letter of its own. So spell a shared stop the same on each route.
 - `locked` is a color that riders already know. The other routes get new ones.
-- Differences are CIEDE2000, which models typical color vision and not color blindness. About 1 is
-  just noticeable, black is 100 from white, and 20 is a good minimum for thin lines.
+- Differences are CIEDE2000, which models typical color vision. About 1 is just noticeable, black is
+  100 from white, and 20 is a good minimum for thin lines.
 
 | Exit code | Meaning |
 |-|-|
-| 0 | All routes that meet differ by the minimum. |
+| 0 | All routes that meet differ by the minimum, and no pair falls short of a color-blind one. |
 | 1 | Some pairs fall short. The report and the sheet name them, with the best palette found. |
 | 2 | There's a mistake in the network or the command line. |
 | 3 | Python failed, or the report or the sheet couldn't be written. |
@@ -54,23 +55,54 @@ A network is a JSON file:
 Three new routes take under a second, a hundred about 15 seconds, and three hundred about a minute.
 A search that falls short tries once more, which doubles that.
 
+## Color-blind riders
+Add this to the network, with any of the three kinds:
+
+    "color_blind_minimums": {"protanopia": 10, "deuteranopia": 10, "tritanopia": 8}
+
+Those are good minimums to start with. Try 15 for each if there's room, as there is in the harbor
+example. These riders see fewer colors, so higher minimums soon call for very dark or pale ones.
+
+This only models the full form of each kind, by Machado's 2009 matrices. It doesn't model the milder
+and commoner forms, such as deuteranomaly.
+
+- These minimums bind the pairs that meet and have a new route. Two locked routes that are under one
+  only get a warning, which doesn't affect the exit code.
+- If your seed's palette already meets them, you get that very palette. So a minimum of 0 only
+  measures.
+- If it doesn't, the search goes on from there, and the run takes four to six times as long. The
+  ordinary minimum comes first, so routes that can't reach it have little room to move.
+- Each kind gets a part in the report and on the sheet. The sheet's are simulated, but each swatch is
+  labeled with its true color's code.
+
+      With protanopia, the minimum of 10.00 is met by 5 of 5 pairs with a new route.
+
 ## What's proved
 These hold whatever the search or Python comes up with.
 - **Your file.** Once its JSON is decoded, it's accepted unless two routes have one name, or a
-  crossing doesn't name two different routes. The network has your minimum and each route's name,
+  crossing doesn't name two different routes. The network has your minimums and each route's name,
   lock and stops. Two routes meet exactly if you listed a stop for both, or a crossing of them.
 - **Locks.** A palette gives every locked route its locked color.
 - **The minimum.** Any two routes that meet differ by at least the minimum in their final, rounded
   colors, or else they're among the pairs that fall short. No other pair is among those.
+- **Color-blind minimums.** For each kind that you gave, a new route and any route that it meets
+  differ by its minimum, as their final colors are seen, or else they're among the pairs that fall
+  short with it. No other pair is among those. Its warnings are of just the locked pairs that meet
+  and are under it.
+- **The ordinary minimum comes first.** The color-blind search starts from a palette, and returns
+  that very one if it meets the color-blind minimums. It never takes two routes that meet under the
+  ordinary minimum, or brings them closer if they're under it already.
 - **Nearly alike stops.** Every pair of routes that don't meet but have nearly alike stops is listed
   once, in your file's order, and no other pair is. Each comes with the earlier route's first stop
   that would do, and the later route's first that's nearly alike to it, as you typed them.
 - **The report** begins with your seed, a row with each route's color, the verdict, and a row for
   each pair that falls short. The verdict says "NOT met" exactly if there is one. If the list of
-  nearly alike stops has any pairs, the report ends with its heading and a row for each.
+  nearly alike stops has any pairs, the report ends with its heading and a row for each. Just before
+  that place are the kinds' parts. Each begins with its verdict, which says "NOT met" exactly if a
+  pair falls short with that kind, and then has a row for each such pair.
 - **The exit code.** If a valid command line, other than `--help`, ends with 0 or 1, then the report
   was printed, and any sheet was saved, for the palette that came of your file and your seed. It's 0
-  exactly if that palette meets the minimum.
+  exactly if that palette meets the ordinary minimum and every color-blind one.
 - **The sheet** is the only thing that's saved. The code that draws it is given the report's palette
   and seed. It's saved only if the system has said, after the search, that its file isn't the
   network.
@@ -90,17 +122,21 @@ converts correctly.
 The proofs stop at these, and take them as they are.
 - Decoding the JSON, reading and writing a color as hex, and which spellings count as the same name
   or as nearly alike.
-- The difference measure, against published values.
+- The difference measure, against published values, and how a color is seen with each kind.
 - Whether two routes that meet are said to share track, share a stop or cross.
-- How the report's rows are laid out, the counts in its verdict, and its lists of pairs that don't
-  fall short. That it has no heading for nearly alike stops when there are none.
-- What the sheet shows, which includes its seed, its colors and each pair that meets. That a name fits
-  its swatch is tested for ASCII, in one wide font.
+- How the report's rows are laid out, the counts in its verdicts, the order of the kinds, and its
+  lists of pairs that don't fall short, which include the warnings. That it has no heading for
+  nearly alike stops when there are none.
+- What the sheet shows, which includes its seed, its colors, each pair that meets and its simulated
+  parts. That a name fits its swatch is tested for ASCII, in one wide font.
 
 So are these.
 - That a run with a good file ends with a palette, even if it's suspended along the way.
 - That colorsys agrees with CSS's formula.
 - That the search finds a good palette. It may fall short where a palette exists, so try other seeds.
+- That the color-blind search starts from the palette that your seed gives without those minimums.
+- That the harbor example meets 15 for each kind on at least 18 of seeds 1 to 20, with varied
+  palettes.
 - That the same network and seed give the same palette. The compiler does keep the search from using
   the clock, or any random numbers but the seed's. Tests pin saved palettes from both the first
-  search and the second, for up to 40 routes.
+  search and the second, for up to 40 routes, and from the color-blind search for up to 10.
