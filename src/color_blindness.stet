@@ -1,5 +1,4 @@
 // How a color looks to a rider who has the full form of a kind of color blindness.
-import arrays
 import ./color { Difference, Rgb }
 
 pub type Kind = protanopia | deuteranopia | tritanopia
@@ -28,7 +27,11 @@ fn Kind.matrix(self) -> [[F64; 3]; 3] {
 
 pub fn Kind.simulate(self, rgb: Rgb) -> Rgb {
   (red, green, blue) = rgb.linear()
-  seen = arrays.map(@matrix(), row => row[0] * red + row[1] * green + row[2] * blue)
+  var seen = [0.0; 3]
+  for channel, row in @matrix() {
+    seen[channel] = row[0] * red + row[1] * green + row[2] * blue
+  }
+
   Rgb.from_linear(seen[0], seen[1], seen[2])
 }
 
