@@ -130,13 +130,20 @@ fn for_each_kind(minimum: Int) -> Text {
   Kind.all.map(kind => "\"{kind.name}\": {minimum}").join(",")
 }
 
+// Returns the worst ordinary shortfall and the worst color-blind one, which matter in that order.
 // This is written from the ticket's words, and shares only the measure with the program.
-fn worst_shortfall(sketch: Sketch, minimums: KindMinimums, colors: [Rgb]) -> Difference {
-  var worst: Difference = 0
+fn worst_shortfalls(
+  sketch: Sketch,
+  minimums: KindMinimums,
+  colors: [Rgb],
+) -> (Difference, Difference) {
+  var ordinary: Difference = 0, worst: Difference = 0
   for second, later in sketch.routes {
     for first, earlier in sketch.routes[..second] {
       has_new_route = earlier.locked is none or later.locked is none
       if not (has_new_route and sketch.meets(first, second)) { continue }
+      difference = color.difference(colors[first], colors[second])
+      ordinary = max(ordinary, Difference(sketch.minimum) - difference)
       for kind in Kind.all {
         minimum = minimums[Int(kind)] else continue
         worst = max(worst, Difference(minimum) - kind.difference(colors[first], colors[second]))
@@ -144,7 +151,7 @@ fn worst_shortfall(sketch: Sketch, minimums: KindMinimums, colors: [Rgb]) -> Dif
     }
   }
 
-  worst
+  (ordinary, worst)
 }
 
 test "color-blind minimums keep a palette that meets them, and make no other worse" (
@@ -154,8 +161,8 @@ test "color-blind minimums keep a palette that meets them, and make no other wor
 ) {
   usual = propose(sketch.network(), seed, 4).colors
   adapted = propose(sketch.color_blind_network(minimums), seed, 4).colors
-  if worst_shortfall(sketch, minimums, usual) == 0 { expect adapted == usual }
-  expect worst_shortfall(sketch, minimums, adapted) <= worst_shortfall(sketch, minimums, usual)
+  if worst_shortfalls(sketch, minimums, usual).1 == 0 { expect adapted == usual }
+  expect worst_shortfalls(sketch, minimums, adapted) <= worst_shortfalls(sketch, minimums, usual)
   for second in 0..usual.size {
     for first in 0..second {
       if not sketch.meets(first, second) { continue }
@@ -163,6 +170,19 @@ test "color-blind minimums keep a palette that meets them, and make no other wor
         >= min(color.difference(usual[first], usual[second]), Difference(sketch.minimum))
     }
   }
+}
+
+test "a smaller ordinary shortfall is worth a larger color-blind one" {
+  routes = [Rgb.read("#625f84"), none, Rgb.read("#19a800"), none].map(locked => RouteSketch {
+    stops: [],
+    locked,
+  })
+
+  sketch = Sketch { minimum: 50, routes, crossings: [(3, 2), (3, 0)] }
+  minimums: KindMinimums = [3, none, none]
+  maps = [sketch.network(), sketch.color_blind_network(minimums)]
+  worst = maps.map(map => worst_shortfalls(sketch, minimums, propose(map, 2, 4).colors))
+  expect worst[1].0 < worst[0].0 and worst[1].1 > worst[0].1
 }
 
 test "color-blind minimums are met along with an ordinary one that leaves little room" {
