@@ -70,7 +70,7 @@ and commoner forms, such as deuteranomaly.
   only get a warning, which doesn't affect the exit code.
 - If your seed's palette already meets them, you get that very palette. So a minimum of 0 only
   measures.
-- If it doesn't, the search goes on from there, and the run takes four to six times as long. The
+- If it doesn't, the search goes on from there, and the run takes three to six times as long. The
   ordinary minimum comes first, so routes that can't reach it have little room to move.
 - Each kind gets a part in the report and on the sheet. The sheet's are simulated, but each swatch is
   labeled with its true color's code.
@@ -123,6 +123,7 @@ The proofs stop at these, and take them as they are.
 - Decoding the JSON, reading and writing a color as hex, and which spellings count as the same name
   or as nearly alike.
 - The difference measure, against published values, and how a color is seen with each kind.
+- That each color-blind minimum is looked up under its own kind's name.
 - Whether two routes that meet are said to share track, share a stop or cross.
 - How the report's rows are laid out, the counts in its verdicts, the order of the kinds, and its
   lists of pairs that don't fall short, which include the warnings. That it has no heading for
