@@ -1,9 +1,11 @@
 # Notes
 
 ## Open questions about the spec
-- When new routes can't reach the ordinary minimum, may a pair that's already short of it get a little
-  closer, to help color-blind riders? "The ordinary one comes first" is taken to mean no, so such
-  routes can barely move. By rule 4, another answer should come before seeds are saved with the field.
+- Should `--hide-locked-pairs` also hide two locked routes that are under a minimum? Its ticket makes
+  no exception for them, but rule 3 has them reported as falling short, and rule 8 gives them a
+  warning. So they stay under "Falling short" and "Locked and alike", in the report and on the sheet.
+  Hiding the first would leave an exit code of 1 with no pair named. Hiding the second would leave no
+  sign of them, since no verdict counts them. Either needs its rule changed.
 
 ## Rules that must always hold
 1. A color that I locked never changes. The colors that riders know are the locked ones.
@@ -23,6 +25,8 @@
    no other, and the exit code is 1. Two locked routes under such a minimum only get a warning.
 9. If a seed's new routes meet the ordinary minimum without color-blind minimums, they meet it with
    them. If its palette without them already meets them, I get that very palette.
+10. `--hide-locked-pairs` never changes the palette, the verdicts or the exit code. A pair with a new
+    route that's listed or drawn without it is listed or drawn with it.
 
 ## Other rules
 - Names of stops match whatever their case or spacing, or how an accent, an apostrophe, a dash or a
@@ -54,7 +58,9 @@
   the difference. A kind whose minimum is 0 has no effect on the palette.
 - Listing the same routes in another order gives the same palette. Renaming one may change it.
 - The report lists every pair that falls short, the five closest other pairs that meet, and the
-  three closest that don't. The sheet shows every pair that meets.
+  three closest that don't. The sheet shows every pair that meets. `--hide-locked-pairs` first takes
+  out the pairs of two locked routes, but not those that rules 3, 7 and 8 tell me of. A list that's
+  left with no rows loses its heading too.
 - Then each kind that I gave has a part: protanopia, deuteranopia, tritanopia. Its verdict counts the
   pairs that meet and have a new route. It lists all of those that fall short, the three closest that
   pass, and every two locked routes that meet and are under its minimum. An empty list is left out.
