@@ -1,4 +1,4 @@
-// linecolors NETWORK [--seed N] [--sheet FILE]
+// linecolors NETWORK [--seed N] [--sheet FILE] [--hide-locked-pairs]
 import cli
 import io
 import json
@@ -11,9 +11,10 @@ import ./sheet
 
 // Chooses colors for a transit map, keeping routes that cross or share track easy to tell apart.
 data Options {
-  network: cli.File,  // a JSON file of routes, crossings and locked colors
-  seed: u64 = 1,      // another seed gives another palette
-  sheet: cli.File?,   // draw a swatch sheet in this SVG file
+  network: cli.File,        // a JSON file of routes, crossings and locked colors
+  seed: u64 = 1,            // another seed gives another palette
+  sheet: cli.File?,         // draw a swatch sheet in this SVG file
+  hide_locked_pairs: Bool,  // leave out pairs of two locked routes, except shortfalls and warnings
 }
 
 Options is cli.Cli { network as "NETWORK" }
@@ -49,7 +50,8 @@ spec fn was_proposed(options: Options, palette: Palette) -> Bool {
 spec fn was_reported(options: Options, exit_code: u8) -> Bool {
   any anneal.propose returned palette {
     was_proposed(options, palette)
-      and io.printed() == report.write(palette, palette.compare(), options.seed).bytes
+      and io.printed()
+        == report.write(palette, palette.compare(), options.seed, options.hide_locked_pairs).bytes
       and (options.sheet is none or io.save returned _)
       and exit_code
         == if palette.meets_minimum() and palette.meets_color_blind_minimums() { 0 } else { 1 }
@@ -106,7 +108,8 @@ fn run(options: Options) -> Status {
   }
 
   comparison = palette.compare()
-  io.write_stdout(report.write(palette, comparison, options.seed)) catch e {
+  text = report.write(palette, comparison, options.seed, options.hide_locked_pairs)
+  io.write_stdout(text) catch e {
     fail Failure { status: :broke_down, message: "the report is incomplete: {e}" }
   }
 

@@ -8,7 +8,12 @@ const closest_meeting = 5
 const closest_apart = 3
 const closest_as_seen = 3
 
-pub fn write(palette: Palette, comparison: Comparison, seed: u64) -> Text {
+pub fn write(
+  palette: Palette,
+  comparison: Comparison,
+  seed: u64,
+  hide_locked_pairs: Bool = false,
+) -> Text {
   // It begins with the seed, each route's color, the verdict and then every pair that falls short.
   claim result.starts_with(
     "Palette for seed {seed}:\n{route_table(palette)}\n{verdict(palette, comparison)}\n"
@@ -31,21 +36,22 @@ pub fn write(palette: Palette, comparison: Comparison, seed: u64) -> Text {
         + near_miss_table(palette.network, palette.network.near_misses())
     )
 
+  enough = pairs_to_show(palette, comparison.enough, hide_locked_pairs)
+  apart = pairs_to_show(palette, comparison.apart, hide_locked_pairs)
   next = if comparison.short.is_empty() { "Most" } else { "Next most" }
   "Palette for seed {seed}:\n{route_table(palette)}\n{verdict(palette, comparison)}\n"
     + section("Falling short", palette, comparison.short)
-    + section(
-      "{next} likely to be confused",
-      palette,
-      comparison.enough.first_items(closest_meeting),
-    )
-    + section(
-      "Most alike of those that never meet",
-      palette,
-      comparison.apart.first_items(closest_apart),
-    )
+    + section("{next} likely to be confused", palette, enough.first_items(closest_meeting))
+    + section("Most alike of those that never meet", palette, apart.first_items(closest_apart))
     + color_blind_parts(palette, comparison)
     + near_miss_section(palette.network)
+}
+
+// Don't pass it pairs that are under a minimum. She's told of those even if both routes are locked.
+pub fn pairs_to_show(palette: Palette, pairs: [Pair], hide_locked_pairs: Bool) -> List<Pair> {
+  pairs.filter(
+    pair => not (hide_locked_pairs and palette.network.are_both_locked(pair.first, pair.second))
+  )
 }
 
 pub fn status(route: Route) -> Str {

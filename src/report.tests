@@ -1,7 +1,7 @@
 import ./candidates { NewColor }
 import ./color
 import ./network { Network }
-import ./sketches { Sketch, gray }
+import ./sketches { KindMinimums, Sketch, gray }
 
 test "every pair that falls short is listed, however many there are" (sketch: Sketch) {
   palette = Palette(sketch.network(), List.filled(sketch.routes.size, gray()))
@@ -79,4 +79,42 @@ test "every pair that falls short with a kind is listed, and ties are in the usu
 
   palette = Palette(Network.parse(source), List.filled(5, gray()))
   expect write(palette, palette.compare(), 1).cut_text("never meet\n\n").1 == expected
+}
+
+// The report's paragraphs, other than the lists of the five and the three closest.
+fn other_paragraphs(printed: Str) -> List<Str> {
+  printed.trim().split_text("\n\n").filter(paragraph => {
+    not paragraph.contains("likely to be confused:") and not paragraph.contains("that never meet:")
+  })
+}
+
+// The two routes of each row under a heading.
+fn listed_names(printed: Str, heading: Str) -> List<Text> {
+  rows = printed.cut_text(heading).1?.cut_text("\n\n").0 else ""
+  rows.trim().lines().map(row => row.words().list()[1..3].join(" "))
+}
+
+test "hiding locked pairs refills the lists of the closest, and changes nothing else" (
+  sketch: Sketch,
+  minimums: KindMinimums,
+  proposed: [NewColor; 5],
+) {
+  palette = Palette(sketch.color_blind_network(minimums), proposed[..sketch.routes.size])
+  comparison = palette.compare()
+  usual = write(palette, comparison, 1)
+  hidden = write(palette, comparison, 1, hide_locked_pairs: true)
+  expect other_paragraphs(hidden) == other_paragraphs(usual)
+
+  lists = [("be confused:", comparison.enough[..], 5), ("never meet:", comparison.apart[..], 3)]
+  for (heading, pairs, room) in lists {
+    var expected = List<Text>()
+    for pair in pairs {
+      if sketch.has_new_route(pair.first, pair.second) and expected.size < room {
+        expected.push("R{pair.first} R{pair.second}")
+      }
+    }
+
+    expect listed_names(hidden, heading) == expected
+    expect hidden.contains(heading) == not expected.is_empty()
+  }
 }

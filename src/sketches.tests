@@ -55,6 +55,10 @@ pub fn Sketch.meets(self, first: Int, second: Int) -> Bool {
     or @crossed().has((second, first))
 }
 
+pub fn Sketch.has_new_route(self, first: Int, second: Int) -> Bool {
+  @routes[first].locked is none or @routes[second].locked is none
+}
+
 pub fn Sketch.shares_track(self, first: Int, second: Int) -> Bool {
   (one, other) = (@routes[first].stops, @routes[second].stops)
   Stop.all.any(
