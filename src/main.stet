@@ -71,7 +71,8 @@ claim before io.save(path, picture, _) {
       })
       and any anneal.propose returned palette {
         was_proposed(options, palette)
-          and picture == sheet.draw(palette, palette.compare(), options.seed).bytes
+          and picture
+            == sheet.draw(palette, palette.compare(), options.seed, options.hide_locked_pairs).bytes
       }
   }
 }
@@ -114,7 +115,7 @@ fn run(options: Options) -> Status {
   }
 
   if options.sheet is some(file) {
-    picture = sheet.draw(palette, comparison, options.seed)
+    picture = sheet.draw(palette, comparison, options.seed, options.hide_locked_pairs)
 
     // A search can take minutes, so the files may have changed since the first check.
     check_sheet_is_not_network(options, :broke_down)

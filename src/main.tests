@@ -834,6 +834,27 @@ test "the sheet has the report's seed, colors and verdict" with scenarios {
   })
 }
 
+test "with locked pairs hidden, the harbor sheet has 21 cards in place of 33" with scenarios {
+  (options, cards, locked_cards) = each(("", 33, 12), ("--hide-locked-pairs", 21, 0))
+  with_tool(() => {
+    expect run_command("harbor {options} --sheet out.svg").exit_code == 0
+    picture = read_file("out.svg") else panic("the sheet is saved")
+    expect picture.count("<g ") == 10 + cards and picture.count("both locked") == locked_cards
+    expect picture.contains(" is met by 33 of 33 pairs ")
+  })
+}
+
+test "with locked pairs hidden, the sheet still has a locked clash and its warning" with scenarios {
+  with_tool(() => {
+    write_file("typed", with_minimums(clash, `"protanopia": 10`))
+    expect run_command("typed --hide-locked-pairs --sheet out.svg").exit_code == 1
+    picture = read_file("out.svg") else panic("the sheet is saved")
+    expect picture.contains(">Falling short<") and picture.contains(">Locked and alike with ")
+    expect picture.count(">share track, both locked<") == 2
+    expect not picture.contains(">Neighbors, ") and not picture.contains(">cross, both locked<")
+  })
+}
+
 test "the sheet never replaces the network" with scenarios {
   with_tool(() => {
     expect run_command("clash --sheet {each("clash", "./clash")}")

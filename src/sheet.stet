@@ -24,7 +24,12 @@ const hairline = Rgb { red: 208, green: 208, blue: 208 }
 // A page that grows downward.
 type Page { parts: List<Html> = [], bottom: Int = 0 }
 
-pub fn draw(palette: Palette, comparison: Comparison, seed: u64) -> Text {
+pub fn draw(
+  palette: Palette,
+  comparison: Comparison,
+  seed: u64,
+  hide_locked_pairs: Bool = false,
+) -> Text {
   var page = Page {}
   page.add_line("Palette for seed {seed}", 26, ink)
   page.add_line(
@@ -42,9 +47,10 @@ pub fn draw(palette: Palette, comparison: Comparison, seed: u64) -> Text {
     page.add_grid(comparison.short.map(pair => card(palette, pair, warning)), card_height)
   }
 
-  if not comparison.enough.is_empty() {
+  enough = report.pairs_to_show(palette, comparison.enough, hide_locked_pairs)
+  if not enough.is_empty() {
     page.add_line("Neighbors, the most likely to be confused first", 18, ink)
-    page.add_grid(comparison.enough.map(pair => card(palette, pair, hairline)), card_height)
+    page.add_grid(enough.map(pair => card(palette, pair, hairline)), card_height)
   }
 
   for seen in comparison.color_blind { page.add_simulation(palette, seen) }

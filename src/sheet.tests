@@ -96,6 +96,28 @@ test "after the usual content, each kind has its verdict, swatches and cards as 
   expect at == lines.size
 }
 
+test "hiding locked pairs takes out the cards of those that pass, and leaves no gap" (
+  sketch: Sketch,
+  minimums: KindMinimums,
+  proposed: [NewColor; 5],
+) {
+  palette = Palette(sketch.color_blind_network(minimums), proposed[..sketch.routes.size])
+  comparison = palette.compare()
+  usual = drawn(palette)
+  hidden = draw(palette, comparison, 1, hide_locked_pairs: true)
+  kept = comparison.enough.filter(pair => sketch.has_new_route(pair.first, pair.second))
+  expect hidden.contains(">Neighbors, ") == not kept.is_empty()
+
+  // Only the verdict can tell it from a sheet for which those pairs never existed.
+  without = Comparison { ..comparison, enough: kept }
+  expect hidden == draw(palette, without, 1)
+    .replace(report.verdict(palette, without), report.verdict(palette, comparison))
+
+  for line in contents(usual) {
+    if line.contains(" new<") { expect hidden.contains(cell_of(line)) }
+  }
+}
+
 test "a route's name can't break the picture" {
   source = `{"minimum_difference": 20, "routes": [{"name": "<b>&\u0001", "stops": []}]}`
   expect drawn(Palette(Network.parse(source), [gray()])).contains(">&lt;b&gt;&amp;\u{fffd}<")
