@@ -107,7 +107,7 @@ spec fn Palette.looks_alike(self, kind: Kind, first: Int, second: Int) -> Bool {
     and kind.difference(@colors[first], @colors[second]) < minimum
 }
 
-spec fn Palette.is_new(self, route: Int) -> Bool {
+pub spec fn Palette.is_new(self, route: Int) -> Bool {
   0 <= route < @network.routes.size and @network.routes[route].locked is none
 }
 

@@ -49,6 +49,18 @@ pub fn write(
 
 // Don't pass it pairs that are under a minimum. She's told of those even if both routes are locked.
 pub fn pairs_to_show(palette: Palette, pairs: [Pair], hide_locked_pairs: Bool) -> List<Pair> {
+  claim if not hide_locked_pairs { result == pairs }
+  claim if hide_locked_pairs {
+    result == pairs.filter(pair => palette.is_new(pair.first) or palette.is_new(pair.second))
+  }
+
+  // A pair with a new route never moves down, so it can't drop off a list of the closest.
+  claim every index, pair in pairs {
+    if palette.is_new(pair.first) or palette.is_new(pair.second) {
+      result.first_items(index + 1).has(pair)
+    }
+  }
+
   pairs.filter(
     pair => not (hide_locked_pairs and palette.network.are_both_locked(pair.first, pair.second))
   )
