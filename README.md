@@ -55,6 +55,18 @@ A network is a JSON file:
 Three new routes take under a second, a hundred about 15 seconds, and three hundred about a minute.
 A search that falls short tries once more, which doubles that.
 
+## Hiding the pairs that you can't change
+No seed changes a pair of two locked routes. To compare seeds without those pairs, add
+`--hide-locked-pairs`:
+
+    tmp/main examples/harbor.json --seed 2 --hide-locked-pairs --sheet tmp/harbor.svg
+
+- The lists of the closest pairs fill up from those that remain, and the sheet's cards close up. The
+  harbor example has 21 cards in place of 33. A list with no rows is left out with its heading.
+- The palette, the verdicts and the exit code stay the same, and each route has its row and swatch.
+- Two locked routes are still shown if they fall short of the minimum, get a color-blind warning, or
+  have nearly alike stops.
+
 ## Color-blind riders
 Add this to the network, with any of the three kinds:
 
@@ -100,12 +112,16 @@ These hold whatever the search or Python comes up with.
   nearly alike stops has any pairs, the report ends with its heading and a row for each. Just before
   that place are the kinds' parts. Each begins with its verdict, which says "NOT met" exactly if a
   pair falls short with that kind, and then has a row for each such pair.
+- **Hidden pairs.** What's said here of the report and the exit code holds with `--hide-locked-pairs`
+  too, and the search doesn't depend on it. The option's filter takes out just the pairs of two
+  locked routes, keeps the others in order, and never moves one down a list. Without the option, it
+  takes out nothing. Which lists go through it is only tested.
 - **The exit code.** If a valid command line, other than `--help`, ends with 0 or 1, then the report
   was printed, and any sheet was saved, for the palette that came of your file and your seed. It's 0
   exactly if that palette meets the ordinary minimum and every color-blind one.
-- **The sheet** is the only thing that's saved. The code that draws it is given the report's palette
-  and seed. It's saved only if the system has said, after the search, that its file isn't the
-  network.
+- **The sheet** is the only thing that's saved. The code that draws it is given the report's palette,
+  seed and choice of hiding. It's saved only if the system has said, after the search, that its file
+  isn't the network.
 
 ## What's checked on every run
 Python's colorsys runs in a sandbox, with no access to your files or the network. If one of these
@@ -128,6 +144,8 @@ The proofs stop at these, and take them as they are.
 - How the report's rows are laid out, the counts in its verdicts, the order of the kinds, and its
   lists of pairs that don't fall short, which include the warnings. That it has no heading for
   nearly alike stops when there are none.
+- That `--hide-locked-pairs` filters the report's five and three closest pairs and the sheet's
+  neighbors, and leaves the sheet's verdicts, swatches and other cards alone.
 - What the sheet shows, which includes its seed, its colors, each pair that meets and its simulated
   parts. That a name fits its swatch is tested for ASCII, in one wide font.
 
