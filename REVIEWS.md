@@ -1,0 +1,60 @@
+# Reviews
+
+## 2027-01-06, of e8a5cd2
+I found no wrong palette, verdict or list. Both bugs are in how a run ends when Python fails.
+
+### Bugs
+1. **If Python dies during a call, the program panics.**
+   - Input: a network that takes a few seconds, such as this one. About a second into the run,
+     `kill -9` the run's own python3 process, as the system does when it's short of memory.
+
+         python3 -c 'import json; print(json.dumps({"minimum_difference": 15, "routes":
+           [{"name": f"R{i}", "stops": [f"s{i}", f"s{i+1}"]} for i in range(30)]}))' > line.json
+         tmp/main line.json
+
+   - Right answer: a message and exit code 3, which README.md gives for "Python failed". Going on
+     to the seed's palette would be right too.
+   - What it did: in 4 of 10 tries, and 11 of 20 on another network, it ended with exit code 101,
+     which README.md doesn't list, and no report. It printed `stopped: Panic at std/foreign.stet:193
+     "A call of foreign code failed. …"` and a stack trace. The other tries ended normally.
+2. **If Python can't start, the exit code blames the network.** This one is minor, since the message
+   says what to do.
+   - Input: copy tmp/main to another folder without main.foreign, and run it on examples/harbor.json.
+   - Right answer: exit code 3. README.md keeps 2 for a mistake in the network or the command line,
+     and there's none.
+   - What it did: it printed `stopped: the foreign module src/converter can't start: …`, and ended
+     with exit code 2.
+
+### For the owner to decide
+- **Should the ʻokina count as an apostrophe?** Lock Red to #da291c with the stop "Kualakaʻi"
+  (U+02BB), and Rapid to #d52b1e with "Kualaka‘i" (U+2018). The two spellings look the same, and the
+  colors differ by 0.98. The report says "No routes meet.", lists no nearly alike stops, and the exit
+  code is 0. "Hawaiʻi" is also unlike "Hawai'i" and "Hawaii", and the Uzbek "Oʻ" is unlike "O'".
+  Unicode calls U+02BB a letter, but so it does U+02BC, which counts as an apostrophe here. Making
+  these one stop would change saved palettes (rule 4). Making them nearly alike wouldn't.
+- **Other spellings of one stop hide a meeting with no warning,** as README.md says. Besides "Main St"
+  and "Main Street", I saw it with "A & B" and "A and B", "Nº 1" and "N° 1", and a Persian name typed
+  with the Arabic kaf. If both routes are locked, `--hide-locked-pairs` also takes away the last hint,
+  which is their row under "Most alike of those that never meet".
+- **`--hide-locked-pairs` still shows two locked routes that are under a minimum,** though its ticket
+  makes no exception. This is the open question in NOTES.md, and the program does as that says.
+- **`--sheet` replaces any other file without asking,** as NOTES.md says. With
+  `tmp/main a.json --sheet b.json`, a second network in b.json is lost, and the exit code is 0.
+
+### What I tried
+- 200 random networks against a separate Python model of meetings, CIEDE2000 and the three kinds,
+  with and without `--hide-locked-pairs`. The locks, pair lists, ordinary verdict's counts, exit codes
+  and number of cards all agreed. Rule 9 held, and shuffling the routes changed no palette.
+- Saved seeds: on 60 networks, the builds of ebfe58a and 8e09342 gave today's report and exit code,
+  and the second gave today's sheet.
+- The search: 80 networks with one new route, and a minimum just under the best that a grid of colors
+  reaches. Half had color-blind minimums. All 480 runs met them.
+- Odd minimums, colors, names and options, 53 pairs of spellings, and files that were empty, cut
+  short, doubled, in UTF-16 or had a field twice. None panicked or gave a sheet that wasn't XML.
+- The sheet as a link to the network, also one made during the search. A network that was piped in or
+  replaced during a run, four runs saving one sheet, a full standard output, Ctrl-C, and a run that
+  was suspended for over two minutes.
+- Size: 100 new routes took 12 s. Three new routes among 1,500 locked ones took 7 s, and a like
+  network with color-blind minimums took 27 s.
+- Not tried: looking at a sheet, since I had no SVG renderer. So I don't know whether names outside
+  ASCII fit their swatches.
