@@ -90,38 +90,39 @@ and commoner forms, such as deuteranomaly.
       With protanopia, the minimum of 10.00 is met by 5 of 5 pairs with a new route.
 
 ## What's proved
-These hold whatever the search or Python comes up with.
-- **Your file.** Once its JSON is decoded, it's accepted unless two routes have one name, or a
-  crossing doesn't name two different routes. The network has your minimums and each route's name,
-  lock and stops. Two routes meet exactly if you listed a stop for both, or a crossing of them.
-- **Locks.** A palette gives every locked route its locked color.
-- **The minimum.** Any two routes that meet differ by at least the minimum in their final, rounded
-  colors, or else they're among the pairs that fall short. No other pair is among those.
-- **Color-blind minimums.** For each kind that you gave, a new route and any route that it meets
-  differ by its minimum, as their final colors are seen, or else they're among the pairs that fall
-  short with it. No other pair is among those. Its warnings are of just the locked pairs that meet
-  and are under it.
-- **The ordinary minimum comes first.** The color-blind search starts from a palette, and returns
-  that very one if it meets the color-blind minimums. It never takes two routes that meet under the
-  ordinary minimum, or brings them closer if they're under it already.
+These hold whatever the search or Python comes up with. They rely on the difference measure and on
+the matching of names, which are [only tested](#whats-only-tested).
+- **Your file.** If its fields are valid, it's accepted unless two routes have one name, or a
+  crossing doesn't name two different routes. Your minimums and each route's name, lock and stops
+  are kept. Two routes meet exactly if you listed a stop for both, or a crossing of them.
+- **Locks.** Every locked route keeps its color.
+- **The minimum.** Two routes are found to fall short exactly if they meet, and their final, rounded
+  colors differ by less than the minimum.
+- **Color-blind minimums.** For each kind that you gave, two routes are found to fall short exactly
+  if they meet, at least one is new, and their final colors, as seen with that kind, differ by less
+  than its minimum. Two locked routes are picked for a warning exactly if they meet and are under it.
+  That the warning is then printed is only tested.
+- **The ordinary minimum comes first.** The color-blind search leaves its starting palette alone if
+  that meets the color-blind minimums. It never takes two routes that meet under the ordinary
+  minimum, or brings them closer if they're under it already. That it starts from the palette that
+  your seed gives without those minimums is only tested.
 - **Nearly alike stops.** Every pair of routes that don't meet but have nearly alike stops is listed
-  once, in your file's order, and no other pair is. Each comes with the earlier route's first stop
-  that would do, and the later route's first that's nearly alike to it, as you typed them.
-- **The report** begins with your seed, a row with each route's color, the verdict, and a row for
-  each pair that falls short. The verdict says "NOT met" exactly if there is one. If the list of
-  nearly alike stops has any pairs, the report ends with its heading and a row for each. Just before
-  that place are the kinds' parts. Each begins with its verdict, which says "NOT met" exactly if a
-  pair falls short with that kind, and then has a row for each such pair.
-- **Hidden pairs.** What's said here of the report and the exit code holds with `--hide-locked-pairs`
-  too, and the search doesn't depend on it. The option's filter takes out just the pairs of two
-  locked routes, keeps the others in order, and never moves one down a list. Without the option, it
-  takes out nothing. Which lists go through it is only tested.
-- **The exit code.** If a valid command line, other than `--help`, ends with 0 or 1, then the report
-  was printed, and any sheet was saved, for the palette that came of your file and your seed. It's 0
-  exactly if that palette meets the ordinary minimum and every color-blind one.
-- **The sheet** is the only thing that's saved. The code that draws it is given the report's palette,
-  seed and choice of hiding. It's saved only if the system has said, after the search, that its file
-  isn't the network.
+  once, in your file's order, and no other pair is. Each is shown with the earlier route's first
+  such stop, and the later route's first that's nearly alike to it, as you typed them.
+- **The report** begins with your seed, each route's color, the verdict, and every pair that falls
+  short. Later, each color-blind kind that you gave has its own verdict, followed by every pair that
+  falls short with it. A verdict says "NOT met" exactly if it has such a pair. Any nearly alike stops
+  come last.
+- **The exit code.** With a valid command line other than `--help`, a code of 0 or 1 means that the
+  report was printed, and any sheet was saved, for the palette that came of your file and your seed.
+  It's 0 exactly if that palette meets the ordinary minimum and every color-blind one.
+- **Hidden pairs.** All of these rules hold with `--hide-locked-pairs` too, and the search is given
+  the same network and seed. From a list that it applies to, the option takes out just the pairs of
+  two locked routes, and keeps the others in order. Without it, no pair is hidden. Which lists it
+  applies to is only tested.
+- **The sheet** is the only file that's saved. It's saved only after a check, made once the search
+  has ended, that its file isn't your network. It's drawn from the same palette, seed and options as
+  the report, but what it shows is only tested.
 
 ## What's checked on every run
 Python's colorsys runs in a sandbox, with no access to your files or the network. If one of these
@@ -135,27 +136,25 @@ color be given to a new route. Python runs both ways of the round trip, so that 
 converts correctly.
 
 ## What's only tested
-The proofs stop at these, and take them as they are.
-- Decoding the JSON, reading and writing a color as hex, and which spellings count as the same name
-  or as nearly alike.
+A mistake in one of these could give you a wrong report or sheet, despite the proofs.
+- Reading the JSON, checking that its fields are valid, and reading and writing a color as hex.
+- Which spellings count as the same name, or as nearly alike.
 - The difference measure, against published values, and how a color is seen with each kind.
 - That each color-blind minimum is looked up under its own kind's name.
 - Whether two routes that meet are said to share track, share a stop or cross.
 - How the report's rows are laid out, the counts in its verdicts, the order of the kinds, and its
-  lists of pairs that don't fall short, which include the warnings. That it has no heading for
-  nearly alike stops when there are none.
+  lists of the closest pairs. That it has no heading for nearly alike stops when there are none.
 - That `--hide-locked-pairs` filters the report's five and three closest pairs and the sheet's
   neighbors, and leaves the sheet's verdicts, swatches and other cards alone.
 - What the sheet shows, which includes its seed, its colors, each pair that meets and its simulated
   parts. That a name fits its swatch is tested for ASCII, in one wide font.
 
-So are these.
+These are only tested too.
 - That a run with a good file ends with a palette, even if it's suspended along the way.
 - That colorsys agrees with CSS's formula.
 - That the search finds a good palette. It may fall short where a palette exists, so try other seeds.
-- That the color-blind search starts from the palette that your seed gives without those minimums.
 - That the harbor example meets 15 for each kind on at least 18 of seeds 1 to 20, with varied
   palettes.
 - That the same network and seed give the same palette. The compiler does keep the search from using
-  the clock, or any random numbers but the seed's. Tests pin saved palettes from both the first
-  search and the second, for up to 40 routes, and from the color-blind search for up to 10.
+  the clock, or any random numbers but the seed's. Tests check that saved seeds still give their
+  palettes, for up to 40 routes, or up to 10 with color-blind minimums.
