@@ -58,3 +58,54 @@ I found no wrong palette, verdict or list. Both bugs are in how a run ends when 
   network with color-blind minimums took 27 s.
 - Not tried: looking at a sheet, since I had no SVG renderer. So I don't know whether names outside
   ASCII fit their swatches.
+
+## 2027-01-06, of 1d93ef4
+The code is the same as in the review above, so I looked where that didn't. I found no wrong palette,
+verdict or list, and one new bug, which is minor.
+
+### Bugs
+1. **A name outside ASCII can lose its end on the sheet's cards.**
+   - Input: run this with `--sheet`, and view the sheet. I used librsvg, which chose DejaVu Sans.
+
+         {"minimum_difference": 20, "routes": [
+           {"name": "Արտաշատ–Մասիս 1", "locked": "#ffc72c", "stops": ["a"]},
+           {"name": "Արտաշատ–Մասիս 2", "locked": "#0057b8", "stops": ["a"]}]}
+
+   - Right answer: both whole names, set smaller as long ASCII ones are, since the card has to say
+     which route has which color. README.md says that this is tested only for ASCII.
+   - What it did: both halves of the card read "Արտաշատ–Մասիս". The 1 is hidden under the second
+     swatch, and all but a sliver of the 2 is white on the white page. "Шымкент→Жамбыл 1" loses part
+     of its 1. The report and the full-width swatches have the whole names.
+
+The first review's panic is still there, and here's a way to get it every time, with no kill:
+`(ulimit -f 64; tmp/main examples/harbor.json)` in bash ends with the same panic and exit code 101,
+where README.md gives 3. Its first line blames "too many open files", though the limit is on size.
+
+### For the owner to decide
+- **A minimum that's far out of reach can give a worse palette than a lower one.** NOTES.md says that
+  the search then tries hardest to keep the worst pair apart. On the harbor example with a minimum of
+  60, the worst pair with a new route is 34.71 or less on each of seeds 1 to 20. With 37, it's over
+  36.4 on 13 of them. The shortfalls are reported truly, and a change would alter saved palettes
+  (rule 4).
+- **README.md's times don't hold when every route meets every other,** as at one central station. With
+  other runs going on, 100 such new routes took 30 s, or 210 s with color-blind minimums of 4. And 300
+  fell short of a minimum of 5 after 8 minutes, where README.md suggests about two.
+- **A large network's sheet is one very tall page.** For 100 routes and 850 meetings it's 42,372 pixels
+  high. Cairo, which librsvg draws with, refuses an image over 32,767, so it can't be made into one
+  PNG at full size that way.
+
+### What I tried
+- Looking at sheets: the simulated parts, locked black and white, and names in Cyrillic, Greek, Hebrew,
+  Arabic, Georgian and Armenian.
+- 150 random networks' sheets against a separate Python model, some with `--hide-locked-pairs`. Every
+  heading, verdict, swatch and card agreed in its order, words and colors, true and simulated.
+- The search with several new routes: hubs of 2 to 20, a line, a star, five copies of the harbor in one
+  file, and the harbor among 80 locked buses. Only minimums of 70 or more made it miss a palette that
+  another seed found.
+- The same seed in a release build, on one core, and with glibc told not to use FMA or AVX. The reports
+  were the same.
+- `--sheet` as a pipe, a device, a folder, a hard link, a broken link and a loop of links. Odd seeds and
+  file names, the largest minimum, closed standard streams, and the program run through a link, with
+  no environment, or with a false colorsys.py on PYTHONPATH.
+- A Python that stops answering gave exit code 3 after 130 s. Killing the program left no Python behind.
+- Not tried: a browser, another kind of processor, or scripts that DejaVu lacks, such as Chinese.
