@@ -1,11 +1,7 @@
 # Notes
 
 ## Open questions about the spec
-- Should `--hide-locked-pairs` also hide two locked routes that are under a minimum? Its ticket makes
-  no exception for them, but rule 3 has them reported as falling short, and rule 8 gives them a
-  warning. So they stay under "Falling short" and "Locked and alike", in the report and on the sheet.
-  Hiding the first would leave an exit code of 1 with no pair named. Hiding the second would leave no
-  sign of them, since no verdict counts them. Either needs its rule changed.
+None.
 
 ## Rules that must always hold
 1. A color that I locked never changes. The colors that riders know are the locked ones.
