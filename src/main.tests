@@ -311,6 +311,130 @@ test "nearly alike stops are listed though a pair falls short" with scenarios {
   expect_run(source, CommandResult { exit_code: 1, stdout: expected })
 }
 
+test "a stop with an ʻokina is nearly alike to one with a quotation mark" with scenarios {
+  source = """
+    \{"minimum_difference": 20, "routes": [
+      \{"name": "Red", "locked": "#da291c", "stops": ["Kualakaʻi"]},
+      \{"name": "Rapid", "locked": "#d52b1e", "stops": ["Kualaka‘i"]}]}
+    """
+
+  expected = """
+    Palette for seed 1:
+    Red    #da291c  locked
+    Rapid  #d52b1e  locked
+
+    No routes meet.
+
+    Most alike of those that never meet:
+    0.98  Red  Rapid  never meet, both locked
+
+    Stops spelled nearly alike, on routes taken never to meet:
+    Red  Kualakaʻi  Rapid  Kualaka‘i
+
+    """
+
+  expect_run(source, CommandResult { stdout: expected })
+}
+
+test "an ʻokina is nearly alike to an apostrophe or to none, and the palette is kept"
+    with scenarios {
+  source = """
+    \{"minimum_difference": 20, "routes": [
+      \{"name": "Red", "locked": "#da291c", "stops": ["Hawaiʻi", "Pier"]},
+      \{"name": "Blue", "locked": "#0057b8", "stops": ["Hawai'i"]},
+      \{"name": "Ferry", "stops": ["HAWAII", "Beach"]},
+      \{"name": "Tram", "stops": ["Pier", "Beach"]}]}
+    """
+
+  expected = """
+    Palette for seed 7:
+    Red    #da291c  locked
+    Blue   #0057b8  locked
+    Ferry  #84219c  new
+    Tram   #06cdd2  new
+
+    The minimum difference of 20.00 is met by 2 of 2 pairs of neighboring routes.
+
+    Most likely to be confused:
+    59.36  Ferry  Tram  share a stop
+    63.60  Red    Tram  share a stop
+
+    Most alike of those that never meet:
+    25.32  Blue  Ferry  never meet
+    39.73  Red   Ferry  never meet
+    46.07  Blue  Tram   never meet
+
+    Stops spelled nearly alike, on routes taken never to meet:
+    Red   Hawaiʻi  Blue   Hawai'i
+    Red   Hawaiʻi  Ferry  HAWAII
+    Blue  Hawai'i  Ferry  HAWAII
+
+    """
+
+  expect_run(source, CommandResult { stdout: expected }, "--seed 7 --hide-locked-pairs")
+}
+
+test "the other letters that look like apostrophes count as punctuation too" with scenarios {
+  source = """
+    \{"minimum_difference": 20, "routes": [
+      \{"name": "Red", "locked": "#da291c", "stops": ["Oʻzbekiston", "ʿAin Shams"]},
+      \{"name": "Blue", "locked": "#0057b8", "stops": ["Oʼzbekiston", "Tverʹ"]},
+      \{"name": "Green", "locked": "#00843d", "stops": ["Ain Shams"]},
+      \{"name": "Yellow", "locked": "#ffc72c", "stops": ["Tver"]}]}
+    """
+
+  expected = """
+    Palette for seed 1:
+    Red     #da291c  locked
+    Blue    #0057b8  locked
+    Green   #00843d  locked
+    Yellow  #ffc72c  locked
+
+    No routes meet.
+
+    Most alike of those that never meet:
+    44.87  Green  Yellow  never meet, both locked
+    46.79  Red    Yellow  never meet, both locked
+    46.98  Red    Blue    never meet, both locked
+
+    Stops spelled nearly alike, on routes taken never to meet:
+    Red   Oʻzbekiston  Blue    Oʼzbekiston
+    Red   ʿAin Shams   Green   Ain Shams
+    Blue  Tverʹ        Yellow  Tver
+
+    """
+
+  expect_run(source, CommandResult { stdout: expected })
+}
+
+test "an ʻokina alone is like no other stop, and a glottal stop is still a letter" with scenarios {
+  source = """
+    \{"minimum_difference": 20, "crossings": [["Red", "Green"]], "routes": [
+      \{"name": "Red", "locked": "#da291c", "stops": ["ʻ", "Hoʻaeʻae", "Kaˀa"]},
+      \{"name": "Blue", "locked": "#0057b8", "stops": ["ʻ.", "Kaa"]},
+      \{"name": "Green", "locked": "#00843d", "stops": ["Hoaeae"]}]}
+    """
+
+  expected = """
+    Palette for seed 1:
+    Red    #da291c  locked
+    Blue   #0057b8  locked
+    Green  #00843d  locked
+
+    The minimum difference of 20.00 is met by 1 of 1 pair of neighboring routes.
+
+    Most likely to be confused:
+    67.21  Red  Green  cross, both locked
+
+    Most alike of those that never meet:
+    46.98  Red   Blue   never meet, both locked
+    50.21  Blue  Green  never meet, both locked
+
+    """
+
+  expect_run(source, CommandResult { stdout: expected })
+}
+
 test "locked routes that look alike to color-blind riders only get a warning" with scenarios {
   source = """
     \{"minimum_difference": 20,
