@@ -190,6 +190,40 @@ test "near misses match a plain model" (routes: SpelledRoutes, crossings: [(u8, 
   expect network.near_misses() == plain_near_misses(routes, crossed)
 }
 
+// What she may type for an apostrophe, beginning with nothing. Only those of one row make one stop.
+const apostrophes: List<List<Text>> = [
+  [""],
+  ["'", "’", "‘", "\u{2bc}", "´", "`", "＇"],
+  ["′"],
+  ["\u{2b9}", "\u{374}"],
+  ["\u{2ba}"],
+  ["\u{2bb}"],
+  ["\u{2bd}"],
+  ["\u{2be}"],
+  ["\u{2bf}"],
+]
+
+test "however an apostrophe is typed in any name, the routes meet or she's told" (
+  before: TypedName,
+  after: TypedName,
+) {
+  marks = List
+    .filled_by(apostrophes.size, row => apostrophes[row].map(mark => (row, mark)))
+    .flat_map(row => row)
+  (start, end) = each((typed(before, 0), "x{typed(after, 0)}"), ("", "Ain"), ("Tver", ""))
+  for (row, mark) in marks {
+    for other_row, others in apostrophes {
+      (one, other) = (json.quote(start + mark + end), json.quote(start + others[0] + end))
+      network = with_routes(
+        `{"name": "A", "stops": [` + one + `]}, {"name": "B", "stops": [` + other + "]}"
+      )
+
+      expect (network.contact(0, 1) is not none) == (row == other_row)
+      expect network.near_misses().size == if row == other_row { 0 } else { 1 }
+    }
+  }
+}
+
 test "a near miss has the earlier route's first stop that would do, and its first match" {
   network = with_routes(
     `{"name": "B", "stops": ["?", "x", "b.", "a.", "b,"]}, `

@@ -25,6 +25,8 @@ test "a loose key keeps letters, digits, symbols and other marks" {
     ("Łódź", "Lodz"),
     ("कमल", "कमला"),
     ("バス", "ハス"),
+    ("a\u{2b8}", "a"),
+    ("a\u{2c0}", "a"),
     ("a\u{2ff}", "a"),
     ("a\u{370}", "a"),
     ("a\u{1ab0}", "a"),
@@ -46,7 +48,8 @@ test "no accent, punctuation, apostrophe, dash or space is left in a loose key" 
 test "any character's loose key is its stop key, less what's ignored" {
   set_time_limit(120s)
 
-  punctuation = Set.of(characters("Punctuation"))
+  like_apostrophes = "\u{2b9}\u{2ba}\u{2bb}\u{2bc}\u{2bd}\u{2be}\u{2bf}".char_list()
+  punctuation = Set.of(characters("Punctuation") + like_apostrophes)
   for typed in characters("Assigned") {
     // The iota subscript is an accent, but a stop key has it as a letter.
     plain = unicode.nfkd("{typed}")
