@@ -33,7 +33,8 @@ None.
   is like no other.
 - For that rule, accents are the marks U+0300 to U+036F, however they were typed. That includes the
   Greek iota subscript, so "ᾳ" is nearly alike to "α", and not to "αι.". Punctuation is what Unicode
-  classes so, and whatever counts as an apostrophe or a dash.
+  classes so, whatever counts as an apostrophe or a dash, and U+02B9 to U+02BF. Of those seven, only
+  U+02BC makes one stop with an apostrophe.
 - Names of routes match whatever their case, the number of spaces between their words, or how an
   accent was typed. So "A 1" and "A1" are two routes, and so are the Turkish "İ" and "I".
 - Routes share track if they have the same two stops in a row, in either direction.

@@ -39,6 +39,8 @@ A network is a JSON file:
       Stops spelled nearly alike, on routes taken never to meet:
       Red  King's Cross  Rapid  Kings Cross
 
+- The ʻokina and the marks like it, U+02B9 to U+02BF, count as punctuation there. So "Hawaiʻi" is
+  nearly alike to "Hawai'i" and to "Hawaii".
 - No other difference is pointed out. "Main St" and "Main Street" aren't nearly alike, and nor are
   "Łódź" and "Lodz", since Ł is a letter of its own. So spell a shared stop the same on each route.
 - `locked` is a color that riders already know. The other routes get new ones.

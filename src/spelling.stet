@@ -46,7 +46,10 @@ pub fn loose_key(name: Str) -> Text {
 
 fn is_accent(typed: Char) -> Bool { typed is '\u{300}'..='\u{36f}' }
 
-fn is_punctuation(typed: Char) -> Bool { unicode.category(typed).label.starts_with("P") }
+// Unicode calls the ʻokina and the six around it letters, but they look like apostrophes or quotes.
+fn is_punctuation(typed: Char) -> Bool {
+  typed is '\u{2b9}'..='\u{2bf}' or unicode.category(typed).label.starts_with("P")
+}
 
 // Whether a letter gains or loses this mark in capitals, as Turkish i does its dot, and Greek
 // letters their accents.
