@@ -987,6 +987,39 @@ test "the sheet never replaces the network" with scenarios {
   })
 }
 
+const docks = """
+  \{"minimum_difference": 20, "routes": [
+    \{"name": "Red", "locked": "#da291c", "stops": ["Docks"]},
+    \{"name": "Ferry", "stops": ["Docks"]}]}
+  """
+
+const park = """
+  \{"minimum_difference": 20, "routes": [\{"name": "Blue", "locked": "#0057b8", "stops": ["Park"]}]}
+  """
+
+const json_sheet = "the sheet can't be saved under a name that ends in .json"
+
+test "a sheet that's named like a network is refused before the search" with scenarios {
+  with_tool(() => {
+    write_file("network.json", docks)
+    write_file("other.json", park)
+    expect run_command("network.json --sheet {each("other.json", "Plan.JSON")}")
+      == refusal(json_sheet)
+    expect read_file("network.json") == docks and read_file("other.json") == park
+    expect read_file("Plan.JSON") is none
+  })
+
+  expect Converter.convert never called
+}
+
+test "a sheet that's the network is refused as that, though it ends in .json" with scenarios {
+  with_tool(() => {
+    write_file("network.json", docks)
+    expect run_command("network.json --sheet network.json")
+      == refusal("the sheet would replace the network")
+  })
+}
+
 test "the sheet doesn't replace the network by a link made during the search" with scenarios {
   with_tool(() => {
     running = start_command("clash --sheet out.svg")
