@@ -2,7 +2,7 @@
 import cli
 import io
 import json
-import system
+import system { Disk }
 import ./anneal
 import ./network { Network, NetworkFile }
 import ./palette { Palette }
@@ -74,6 +74,25 @@ claim before io.save(path, picture, _) {
           and picture
             == sheet.draw(palette, palette.compare(), options.seed, options.hide_locked_pairs).bytes
       }
+  }
+}
+
+spec fn ends_in_json(name: Str) -> Bool { name.lower_ascii().ends_with(".json") }
+
+// Nothing is saved under a name that ends in .json. A save follows links, so that goes for the name
+// that the path leads to as well, once the search has ended.
+claim before io.save(path, _, _) {
+  not ends_in_json(path.display()) and after anneal.propose returned _ {
+    any Disk.save_target(asked) returned target {
+      asked == path and not (target is :other(name) and ends_in_json(name))
+    }
+  }
+}
+
+// She isn't kept waiting for a search, only to have such a name refused.
+claim before anneal.propose(_, _, _) {
+  any cli.read<Options> returned options {
+    not (options.sheet is some(file) and ends_in_json(file.path().display()))
   }
 }
 

@@ -1020,18 +1020,60 @@ test "a sheet that's the network is refused as that, though it ends in .json" wi
   })
 }
 
-test "the sheet doesn't replace the network by a link made during the search" with scenarios {
+fn make_link(name: Str, target: Str) {
+  main_host().edit_disk(disk => {
+    with Fs, Disk, FileInfo, FileControl = edit disk {
+      file_details.make_symlink(system.any_path(target), system.any_path(name)) catch _ {
+        panic("the name is free")
+      }
+    }
+  })
+}
+
+test "a file is kept from the sheet exactly if it ends in .json, however it's reached"
+    with scenarios {
+  (name, is_kept) = each(
+    ("b.json", true),
+    ("b.svg.jSoN", true),
+    (".JSON", true),
+    ("b.json.svg", false),
+    ("b.jsonl", false),
+    ("b.geojson", false),
+    ("json", false),
+  )
+
+  (links, had) = (each(0..=2), each(none, some(park)))
   with_tool(() => {
+    if had is some(text) { write_file(name, text) }
+    names = [name, "link.svg", "link-to-link.svg"]
+    for index in 0..links { make_link(names[index + 1], names[index]) }
+    outcome = run_command("clash --sheet {names[links]}")
+    if is_kept {
+      expect outcome == refusal(json_sheet) and read_file(name) == had
+    } else {
+      expect outcome.exit_code == 1 and read_file(name)?.starts_with("<svg ") == true
+    }
+  })
+
+  expect Converter.convert.calls.is_empty() == is_kept
+}
+
+test "a sheet that ends in .json is refused, wherever it leads" with scenarios {
+  with_tool(() => {
+    make_link("link.json", each("out.svg", "link.json"))
+    expect run_command("clash --sheet link.json") == refusal(json_sheet)
+    expect read_file("out.svg") is none
+  })
+}
+
+test "the sheet doesn't replace a network by a link made during the search" with scenarios {
+  with_tool(() => {
+    write_file("other.json", park)
     running = start_command("clash --sheet out.svg")
     scenarios.wait_for(1m, () => not Converter.convert.calls.is_empty())
-    main_host().edit_disk(disk => {
-      with Fs, Disk, FileInfo, FileControl = edit disk {
-        file_details.make_symlink("clash", "out.svg") catch _ { panic("the sheet isn't there yet") }
-      }
-    })
-
+    make_link("out.svg", each("clash", "other.json"))
     expect running.wait_for_exit(1m) == 3
-    expect read_file("clash") == clash
+    expect read_file("clash") == clash and read_file("other.json") == park
   })
 }
 
