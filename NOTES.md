@@ -12,8 +12,9 @@ None.
 4. The same network and seed give me the same palette and exit code, in every later version too.
    A better search may not change a saved seed's palette, even one that falls short.
 5. A color from Python that's out of range, or doesn't convert back, never gets into my palette.
-6. The swatch sheet shows the same colors as the report, and never replaces my network file. A part
-   that simulates color blindness says so, and labels each swatch with its true color's code.
+6. The swatch sheet shows the same colors as the report. It never replaces my network file, and is
+   never saved under a name that ends in ".json". A part that simulates color blindness says so, and
+   labels each swatch with its true color's code.
 7. I'm told of every pair of routes that are taken never to meet but have nearly alike stops, and
    that list has no other pair.
 8. A new route and any route that it meets differ by each of my color-blind minimums, measured from
@@ -66,6 +67,8 @@ None.
 - The report ends with a row for each pair of rule 7, in the file's order, by the earlier route and
   then the later. With no such pair, there's no heading. A row has the earlier route's first stop
   that would do, and the later route's first that's nearly alike to it, both as they were typed.
-- The sheet is drawn only with `--sheet`, and replaces any file of that name but the network.
+- The sheet is drawn only with `--sheet`. If its name is a link, it replaces the file that the link
+  leads to, so rule 6 goes for that name too. A link that comes to break that rule during the search
+  gives the report, no sheet and exit code 3.
 - A run can be suspended and resumed. Python is given up on if it's silent for a minute, twice
   in a row.

@@ -15,6 +15,10 @@ Building needs Python 3.11 or later and a C compiler. Keep tmp/main.foreign besi
 The first run prints [examples/harbor.txt](examples/harbor.txt). Try other seeds for other palettes,
 and give the same one again to get a palette back. The seed is 1 unless you give one.
 
+**The sheet replaces any file of its name, without asking,** unless that's the network or the name
+ends in ".json", in capitals or not. Those are refused before the search, with exit code 2, and so
+is a link to one.
+
 A network is a JSON file:
 
 ```json
@@ -125,6 +129,9 @@ the matching of names, which are [only tested](#whats-only-tested).
 - **The sheet** is the only file that's saved. It's saved only after a check, made once the search
   has ended, that its file isn't your network. It's drawn from the same palette, seed and options as
   the report, but what it shows is only tested.
+- **No sheet ends in ".json".** If the name that you gave does, there's no search and nothing is
+  saved. Nor is it saved if, once the search has ended, that name is a link to one that does. The
+  message and exit code of a refusal, and that other names are accepted, are only tested.
 
 ## What's checked on every run
 Python's colorsys runs in a sandbox, with no access to your files or the network. If one of these

@@ -103,17 +103,27 @@ fn read_network(file: cli.File) -> Network {
   Network.parse(source) catch e { fail Failure { status: :bad_input, message: "{file}: {e}" } }
 }
 
-// It fails with this status if the sheet is the network, or if the system can't tell.
-fn check_sheet_is_not_network(options: Options, status: Status) {
+// It fails with this status if the sheet is the network or is named like one, or if the system
+// can't tell.
+fn check_sheet_spares_networks(options: Options, status: Status) {
   file = options.sheet else return
+  is_json = is_json_name(file.path().display())
+    or (Disk.save_target(file.path()) is :other(target) and is_json_name(target))
   is_network = io.is_same_file(file.path(), options.network.path()) catch e {
-    fail Failure { status, message: "{e}" }
+    if not is_json { fail Failure { status, message: "{e}" } }
+    false
   }
 
   if is_network {
     fail Failure { status, message: "the sheet would replace the network" }
   }
+
+  if is_json {
+    fail Failure { status, message: "the sheet can't be saved under a name that ends in .json" }
+  }
 }
+
+fn is_json_name(name: Str) -> Bool { name.lower_ascii().ends_with(".json") }
 
 fn run(options: Options) -> Status {
   claim if succeeds { was_reported(options, result.exit_code) }
@@ -122,7 +132,7 @@ fn run(options: Options) -> Status {
   claim if fails Failure { status: :minimum_met | :falls_short, .. } { false }
 
   map = read_network(options.network)
-  check_sheet_is_not_network(options, :bad_input)
+  check_sheet_spares_networks(options, :bad_input)
   palette = anneal.propose(map, options.seed) catch e {
     fail Failure { status: :broke_down, message: "Python's colorsys failed: {e}" }
   }
@@ -137,7 +147,7 @@ fn run(options: Options) -> Status {
     picture = sheet.draw(palette, comparison, options.seed, options.hide_locked_pairs)
 
     // A search can take minutes, so the files may have changed since the first check.
-    check_sheet_is_not_network(options, :broke_down)
+    check_sheet_spares_networks(options, :broke_down)
     io.save(file.path(), picture) catch e {
       fail Failure { status: :broke_down, message: "the sheet wasn't saved: {e}" }
     }
