@@ -1,5 +1,6 @@
 import codec
 import sha256
+import sim
 import ./converter { Direction }
 import ./sketches { KindMinimums, RouteSketch, Sketch, with_minimums }
 
@@ -105,25 +106,63 @@ test "a wrong answer from Python ends the search" {
   expect propose(hub(["A"], 20), 1) fails :out_of_range
 }
 
-// The real Python, in a program that's suspended during some of its calls, but never two in a row.
-type Suspended { pauses: List<Bool>, has_just_resumed: Bool = false }
+type Mishap = suspended | crashed
 
-Suspended is Converter {
-  fn convert(edit self, direction: Direction, batch: [F64]) -> Converter.convert {
-    @has_just_resumed = not @has_just_resumed and @pauses.pop() == true
-    if @has_just_resumed { :timed_out } else { Converter.convert(direction, batch) }
+// What befalls each call of Python, in turn. It's a port because the calls that crash can't edit.
+port Mishaps {
+  next() -> Mishap?
+}
+
+shared type Schedule { coming: List<Mishap?> }
+
+Schedule is Mishaps {
+  fn next(edit self) -> Mishap? {
+    if @coming.is_empty() { none } else { @coming.remove(0) }
   }
 }
 
-test "being suspended, wherever and however often, doesn't change the palette" (
+// The real Python, but for those mishaps. A crash is a panic in the call, as a real one is.
+type Unlucky {}
+
+Unlucky is Converter {
+  fn convert(self, direction: Direction, batch: [F64]) -> Converter.convert {
+    match Mishaps.next() {
+      none => Converter.convert(direction, batch)
+      some(:suspended) => :timed_out
+      some(:crashed) => panic("Python died")
+    }
+  }
+}
+
+fn propose_despite(mishaps: [Mishap?], sketch: Sketch, seed: u64) -> List<Rgb> {
+  sim.allow_panics(mishaps.count(mishap => mishap == :crashed))
+  with Mishaps = Schedule { coming: copy mishaps } {
+    with Converter = Unlucky {} { propose(sketch.network(), seed, 3).colors }
+  }
+}
+
+test "a suspension or a crash, wherever and however often, doesn't change the palette" (
   sketch: Sketch,
   seed: u64,
-  pauses: [Bool; 14],
+  mishaps: [Mishap?; 14],
 ) {
-  usual = propose(sketch.network(), seed, 3).colors
-  with Converter = Suspended { pauses: copy pauses[..] } {
-    expect propose(sketch.network(), seed, 3).colors == usual
-  }
+  never_two_in_a_row = mishaps.flat_map(mishap => {
+    if mishap is none { [mishap][..] } else { [mishap, none][..] }
+  })
+
+  expect propose_despite(never_two_in_a_row, sketch, seed)
+    == propose(sketch.network(), seed, 3).colors
+}
+
+test "two suspensions or crashes in a row, at any call, end the search with no palette" (
+  sketch: Sketch,
+  seed: u64,
+  first: Mishap,
+  second: Mishap,
+) {
+  // Every search has at least eight calls.
+  mishaps = List.filled<Mishap?>(each(0..8), none) + [some(first), some(second)]
+  expect propose_despite(mishaps, sketch, seed) fails candidates.ConversionError(_)
 }
 
 fn for_each_kind(minimum: Int) -> Text {
