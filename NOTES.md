@@ -1,7 +1,13 @@
 # Notes
 
 ## Open questions about the spec
-None.
+- Is it plain enough when the converter dies? Stet's runtime logs a stack trace on standard error for
+  each call that it dies in, and has no setting against that. The run still gives its palette, or
+  ends with a plain line and exit code 3. Hiding the trace would mean discarding all of the runtime's
+  messages, and letting the program run other programs, so it stays.
+- Stet's runtime chooses the exit code in two cases that rule 11 would otherwise cover. It's 2 if
+  Python dies as it first starts, before any of the program has run. It's 101 if what's killed is the
+  runtime's helper that starts Python, which has the program's own name. Neither gives a palette.
 
 ## Rules that must always hold
 1. A color that I locked never changes. The colors that riders know are the locked ones.
@@ -24,6 +30,7 @@ None.
    them. If its palette without them already meets them, I get that very palette.
 10. `--hide-locked-pairs` never changes the palette, the verdicts or the exit code. A pair with a new
     route that's listed or drawn without it is listed or drawn with it.
+11. If the converter dies, I get my seed's palette or exit code 3, and never another palette.
 
 ## Other rules
 - Names of stops match whatever their case or spacing, or how an accent, an apostrophe, a dash or a
@@ -70,5 +77,5 @@ None.
 - The sheet is drawn only with `--sheet`. If its name is a link, it replaces the file that the link
   leads to, so rule 6 goes for that name too. A link that comes to break that rule during the search
   gives the report, no sheet and exit code 3.
-- A run can be suspended and resumed. Python is given up on if it's silent for a minute, twice
-  in a row.
+- A run can be suspended and resumed. Python is given up on if it dies or is silent for a minute,
+  twice in a row.

@@ -58,6 +58,10 @@ A network is a JSON file:
 | 2 | There's a mistake in the network or the command line. |
 | 3 | Python failed, or the report or the sheet couldn't be written. |
 
+If Python dies during the search, it's started again, and you get your seed's usual palette. If that
+fails too, the run ends with exit code 3, and no report or sheet. Either way, Stet's runtime may first
+log a stack trace on standard error.
+
 Three new routes take under a second, a hundred about 15 seconds, and three hundred about a minute.
 A search that falls short tries once more, which doubles that.
 
@@ -159,7 +163,8 @@ A mistake in one of these could give you a wrong report or sheet, despite the pr
   parts. That a name fits its swatch is tested for ASCII, in one wide font.
 
 These are only tested too.
-- That a run with a good file ends with a palette, even if it's suspended along the way.
+- That a run with a good file ends with a palette, even if it's suspended or Python dies along the
+  way. That it ends with exit code 3 if Python keeps dying.
 - That colorsys agrees with CSS's formula.
 - That the search finds a good palette. It may fall short where a palette exists, so try other seeds.
 - That the harbor example meets 15 for each kind on at least 18 of seeds 1 to 20, with varied

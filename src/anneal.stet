@@ -40,8 +40,11 @@ data Line {
 // There's no goal until the usual search has ended, so color-blind minimums can't affect that.
 type Search { target: F64, lines: List<Line>, rng: Rng, goal: ColorBlindGoal? = none }
 
-// The list of ports keeps out the clock and all randomness but the seed's.
-pub fn propose(network: Network, seed: u64, rounds: Size = usual_rounds) -> Palette uses Converter {
+// The list of ports keeps out the clock and all randomness but the seed's. Tasks can tell the time,
+// so they're only for surviving a crash of Python.
+pub fn propose(network: Network, seed: u64, rounds: Size = usual_rounds) -> Palette
+    uses Converter, tasks {
+  claim never uses tasks except [candidates.call_python]
   claim if succeeds { identical(result.network, network) }
   claim if succeeds {
     any Search.adapt_for_color_blindness returned adapted { identical(result, adapted) }

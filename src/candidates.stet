@@ -1,5 +1,6 @@
 // Turns the search's candidates into colors. Python converts them, and its answers are checked
 // here.
+import tasks
 import ./color { Rgb }
 import ./converter { Converter, Direction }
 
@@ -11,6 +12,7 @@ pub type NewColor { pub readonly rgb: Rgb }
 
 pub type ConversionError =
   | no_answer
+  | crashed
   | raised(Text)
   | wrong_count
   | out_of_range
@@ -21,6 +23,7 @@ pub ConversionError is Shown {
   fn text(self) -> Text {
     match self {
       :no_answer => "it didn't answer"
+      :crashed => "it crashed, or couldn't be reached"
       :raised(message) => "it raised {message}"
       :wrong_count => "it returned the wrong number of values"
       :out_of_range => "it returned a value that isn't from 0 to 1"
@@ -143,9 +146,10 @@ fn ask_python(direction: Direction, batch: [F64]) -> List<F64> {
   }
 
   // The time limit also runs out while the program is suspended, so one late answer isn't a fault.
-  var reply = Converter.convert(direction, batch)
-  if reply is :timed_out { reply = Converter.convert(direction, batch) }
-  values = match reply {
+  // Nor is one crash, since the next call starts a new Python, and the old one kept nothing.
+  var reply = call_python(direction, batch)
+  if reply is none | some(:timed_out) { reply = call_python(direction, batch) }
+  values = match (reply else fail ConversionError.crashed) {
     :ok(numbers) => numbers
     :failed(problem) => fail ConversionError.raised(problem.message)
     :timed_out | :canceled | :malformed => fail ConversionError.no_answer
@@ -157,6 +161,11 @@ fn ask_python(direction: Direction, batch: [F64]) -> List<F64> {
   }
 
   values
+}
+
+// Returns none if Python dies or can't be reached. The call then panics, so it has its own task.
+fn call_python(direction: Direction, batch: [F64]) -> Converter.convert? {
+  tasks.isolated(() => Converter.convert(direction, batch)) catch tasks.StopReport(_) { none }
 }
 
 // Hue goes round a circle, and counts for less as a color nears gray, which has none.

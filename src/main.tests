@@ -2,7 +2,8 @@ import file_details
 import server/scenarios {
   CommandResult, main_host, read_file, run_command, start_command, write_file,
 }
-import ./converter { Converter }
+import sim
+import ./converter { Converter, Direction }
 import ./sketches { with_minimums }
 
 const harbor: Str = embed "../examples/harbor.json"
@@ -925,6 +926,23 @@ test "if Python answers wrongly there's no palette, and the exit code is 3" with
       exit_code: 3,
       stderr: "linecolors: Python's colorsys failed: it returned the wrong number of values\n",
     }
+  })
+}
+
+type Crashing {}
+
+Crashing is Converter {
+  fn convert(self, _direction: Direction, _batch: [F64]) -> Converter.convert { panic("it died") }
+}
+
+test "if Python keeps crashing there's no report or sheet, and the exit code is 3"
+    with scenarios, Converter = Crashing {} {
+  sim.allow_panics(2)
+  with_tool(() => {
+    outcome = run_command("harbor --sheet out.svg")
+    expect outcome.exit_code == 3 and outcome.stdout == "" and read_file("out.svg") is none
+    expect outcome.stderr.lines().last()
+      == "linecolors: Python's colorsys failed: it crashed, or couldn't be reached"
   })
 }
 
