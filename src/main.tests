@@ -997,6 +997,47 @@ test "with locked pairs hidden, the sheet still has a locked clash and its warni
   })
 }
 
+test "a new sheet replaces the old one, and has whole names outside ASCII" with scenarios {
+  source = """
+    \{"minimum_difference": 20, "routes": [
+      \{"name": "Արտաշատ–Մասիս 1", "locked": "#ffc72c", "stops": ["a"]},
+      \{"name": "Արտաշատ–Մասիս 2", "locked": "#0057b8", "stops": ["a"]},
+      \{"name": "Шымкент→Жамбыл 1", "locked": "#da291c", "stops": ["b"]},
+      \{"name": "Шымкент→Жамбыл 2", "locked": "#00843d", "stops": ["b"]}]}
+    """
+
+  expected = """
+    Palette for seed 1:
+    Արտաշատ–Մասիս 1   #ffc72c  locked
+    Արտաշատ–Մասիս 2   #0057b8  locked
+    Шымкент→Жамбыл 1  #da291c  locked
+    Шымкент→Жамбыл 2  #00843d  locked
+
+    The minimum difference of 20.00 is met by 2 of 2 pairs of neighboring routes.
+
+    Most likely to be confused:
+    67.21  Шымкент→Жамбыл 1  Шымкент→Жамбыл 2  share a stop, both locked
+    71.01  Արտաշատ–Մասիս 1   Արտաշատ–Մասիս 2   share a stop, both locked
+
+    Most alike of those that never meet:
+    44.87  Արտաշատ–Մասիս 1  Шымкент→Жамбыл 2  never meet, both locked
+    46.79  Արտաշատ–Մասիս 1  Шымкент→Жамбыл 1  never meet, both locked
+    46.98  Արտաշատ–Մասիս 2  Шымкент→Жамбыл 1  never meet, both locked
+
+    """
+
+  with_tool(() => {
+    write_file("network.json", source)
+    write_file("network.json.svg", "<svg/>\n")
+    expect run_command("network.json --sheet network.json.svg")
+      == CommandResult { stdout: expected }
+    picture = read_file("network.json.svg") else panic("the sheet is saved")
+    for name in ["Արտաշատ–Մասիս", "Шымкент→Жамбыл"] {
+      expect picture.count(">{name} 1<") == 2 and picture.count(">{name} 2<") == 2
+    }
+  })
+}
+
 test "the sheet never replaces the network" with scenarios {
   with_tool(() => {
     expect run_command("clash --sheet {each("clash", "./clash")}")

@@ -132,16 +132,20 @@ const font_widths: [Int; 95] = [
   64, 28, 28, 58, 28, 98, 64, 62, 64, 64, 42, 53, 40, 64, 60, 82, 60, 60, 53, 64, 34, 64, 84,
 ]
 
-// Whether a route's name ends inside its swatch, which is half of a card.
-fn fits_its_swatch(name: Str) -> Bool {
+// Whether a route's name ends inside its swatch, which is half of a card. The width is that of its
+// characters outside ASCII, all together.
+fn fits_its_swatch(name: Str, other_width: Int = 0) -> Bool {
   source = `{"minimum_difference": 0, "routes": [{"stops": [], "name": ` + json.quote(name) + "}]}"
   picture = swatch(Palette(Network.parse(source), [gray()]), 0, 0, 160).xml()
   size = picture.cut_text(`font-size="`).1?.cut('"').0.to_float() else panic("a label has a size")
-  10.0 + size * F64(name.bytes.sum(byte => font_widths[byte - ' '])) / 100.0 <= 160.0
+  ascii_width = name.bytes.filter(byte => byte < 128).sum(byte => font_widths[byte - ' '])
+  10.0 + size * F64(ascii_width + other_width) / 100.0 <= 160.0
 }
 
 expect fits_its_swatch("DOWNTOWN LOOP A")
 expect fits_its_swatch("A" + " ".repeat(13) + "0".repeat(4680))
+expect fits_its_swatch("Արտաշատ–Մասիս 1", other_width: 997)
+expect fits_its_swatch("Шымкент→Жамбыл 1", other_width: 1040)
 
 type Printable = u8 where ' ' <= it <= '~'
 type Repeats = Int where 1 <= it <= 30
