@@ -153,3 +153,35 @@ type Repeats = Int where 1 <= it <= 30
 test "any name in ASCII ends inside its swatch" (runs: List<(Printable, Repeats)>) {
   expect fits_its_swatch("A" + runs.map(((byte, count)) => "{Char(byte)}".repeat(count)).join(""))
 }
+
+// Each range's widest character in DejaVu Sans, in hundredths of an em. That font has no Chinese or
+// color emoji, so those two rows have the usual widths of fonts that do.
+table Alphabet | first: Int | last: Int | widest: Int {
+  latin        | 0xa0       | 0x1c3     | 107
+  marks        | 0x250      | 0x36f     | 106
+  greek        | 0x370      | 0x3ff     | 94
+  cyrillic     | 0x400      | 0x52f     | 118
+  armenian     | 0x531      | 0x58f     | 98
+  hebrew       | 0x591      | 0x5f4     | 71
+  arabic       | 0x600      | 0x6ff     | 128
+  georgian     | 0x10a0     | 0x10ff    | 107
+  accented     | 0x1e00     | 0x1fff    | 110
+  dashes       | 0x2010     | 0x2027    | 100
+  arrows       | 0x2190     | 0x21ff    | 84
+  shapes       | 0x25a0     | 0x27bf    | 126
+  chinese      | 0x4e00     | 0x9fff    | 100
+  vehicles     | 0x1f680    | 0x1f6c5   | 125
+}
+
+data Run { alphabet: Alphabet, letter: u16, count: Repeats, then: Printable }
+
+test "any name in those alphabets ends inside its swatch" (runs: List<Run>) {
+  var name = "A"
+  for run in runs {
+    code = run.alphabet.first + Int(run.letter) % (run.alphabet.last - run.alphabet.first + 1)
+    letter = Char.of(u32(code)) else panic("no range has a surrogate")
+    name += "{letter}".repeat(run.count) + "{Char(run.then)}"
+  }
+
+  expect fits_its_swatch(name, other_width: runs.sum(run => run.count * run.alphabet.widest))
+}
