@@ -19,6 +19,10 @@ and give the same one again to get a palette back. The seed is 1 unless you give
 ends in ".json", in capitals or not. Those are refused before the search, with exit code 2, and so
 is a link to one.
 
+A long name is set smaller on the sheet, so that it fits its swatch. Each character outside ASCII is
+allowed 1.3 em, which is more than most need. A name made largely of wider ones, such as "Ǆ" or "⟹"
+in DejaVu Sans, can still lose its end.
+
 A network is a JSON file:
 
 ```json
@@ -160,7 +164,7 @@ A mistake in one of these could give you a wrong report or sheet, despite the pr
 - That `--hide-locked-pairs` filters the report's five and three closest pairs and the sheet's
   neighbors, and leaves the sheet's verdicts, swatches and other cards alone.
 - What the sheet shows, which includes its seed, its colors, each pair that meets and its simulated
-  parts. That a name fits its swatch is tested for ASCII, in one wide font.
+  parts. That a name fits its swatch is tested for ASCII and the common alphabets, in one wide font.
 
 These are only tested too.
 - That a run with a good file ends with a palette, even if it's suspended or Python dies along the

@@ -171,9 +171,10 @@ fn label(words: Str, left: Int, baseline: Int, size: Int, fill: Rgb, room: Int) 
 fn width_in_ems(character: Char) -> F64 {
   match character {
     ' ' | '\'' | '(' | ')' | ',' | '-' | '.' | '/' | 'I' | 'f' | 'i' | 'j' | 'l' | 'r' | 't' => 0.42
-    '#' | '%' | '+' | '<' | '=' | '>' | '@' | '^' | '~' | '—' | 'M' | 'W' | 'm' | 'w' => 1.0
+    '#' | '%' | '+' | '<' | '=' | '>' | '@' | '^' | '~' | 'M' | 'W' | 'm' | 'w' => 1.0
     '&' => 0.8
-    _ if unicode.is_upper(character) => 0.8 * F64(unicode.char_width(character))
+    _ if Int(character) > 127 => 1.3  // A color emoji is nearly this wide, and so is the Arabic ض.
+    _ if unicode.is_upper(character) => 0.8
     else => 0.64 * F64(unicode.char_width(character))
   }
 }
