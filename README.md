@@ -59,8 +59,8 @@ A network is a JSON file:
 |-|-|
 | 0 | All routes that meet differ by the minimum, and no pair falls short of a color-blind one. |
 | 1 | Some pairs fall short. The report and the sheet name them, with the best palette found. |
-| 2 | There's a mistake in the network or the command line. |
-| 3 | Python failed, or the report or the sheet couldn't be written. |
+| 2 | There's a mistake in the network or the command line. Or the color converter couldn't start, as when main.foreign isn't beside the program. The message says which. |
+| 3 | Python failed once it had started, or the report or the sheet couldn't be written. |
 
 If Python dies during the search, it's started again, and you get your seed's usual palette. If that
 fails too, the run ends with exit code 3, and no report or sheet. Either way, Stet's runtime may first

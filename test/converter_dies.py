@@ -1,8 +1,9 @@
 #!/usr/bin/env python3
-"""Runs the built program with a converter that dies, and checks how the run ends."""
+"""Runs the built program with a converter that dies or is missing, and checks how the run ends."""
 import json
 import os
 import resource
+import shutil
 import signal
 import subprocess
 import time
@@ -57,3 +58,8 @@ run = start("limited.svg", preexec_fn=lambda: resource.setrlimit(resource.RLIMIT
 outcome, last_line = finish(run, "limited.svg")
 assert outcome == (3, "", None), f"exit code {outcome[0]}"
 assert last_line == ["linecolors: Python's colorsys failed: it crashed, or couldn't be reached"]
+
+# Stet's runtime refuses to start without the converter's folder. README.md gives its code.
+shutil.copy(os.environ["PROGRAM"], "alone")
+done = subprocess.run(["./alone", "line.json"], capture_output=True, text=True)
+assert (done.returncode, done.stdout) == (2, "") and "alone.foreign" in done.stderr
