@@ -2,9 +2,9 @@
 
 ## Open questions about the spec
 - Is it plain enough when the converter dies? Stet's runtime logs a stack trace on standard error for
-  each call that it dies in, and has no setting against that. The run still gives its palette, or
-  ends with a plain line and exit code 3. Hiding the trace would mean discarding all of the runtime's
-  messages, and letting the program run other programs, so it stays.
+  each call that it dies in, and its docs give no setting against that. The run still gives its
+  palette, or ends with a plain line and exit code 3. The trace stays, since the only way in sight to
+  hide it would close standard error to all of the runtime's messages.
 - Stet's runtime chooses the exit code in two cases that rule 11 would otherwise cover. It's 2 if
   Python dies as it first starts, before any of the program has run. It's 101 if what's killed is the
   runtime's helper that starts Python, which has the program's own name. Neither gives a palette.
