@@ -1,14 +1,5 @@
 # Notes
 
-## Open questions about the spec
-- Is it plain enough when the converter dies? Stet's runtime logs a stack trace on standard error for
-  each call that it dies in, and its docs give no setting against that. The run still gives its
-  palette, or ends with a plain line and exit code 3. The trace stays, since the only way in sight to
-  hide it would close standard error to all of the runtime's messages.
-- Stet's runtime chooses the exit code in two cases that rule 11 would otherwise cover. It's 2 if
-  Python dies as it first starts, before any of the program has run. It's 101 if what's killed is the
-  runtime's helper that starts Python, which has the program's own name. Neither gives a palette.
-
 ## Rules that must always hold
 1. A color that I locked never changes. The colors that riders know are the locked ones.
 2. No two routes that cross or share track are overlooked. One shared stop is a meeting.
@@ -30,7 +21,9 @@
    them. If its palette without them already meets them, I get that very palette.
 10. `--hide-locked-pairs` never changes the palette, the verdicts or the exit code. A pair with a new
     route that's listed or drawn without it is listed or drawn with it.
-11. If the converter dies, I get my seed's palette or exit code 3, and never another palette.
+11. If the converter dies, I get my seed's palette or none, and never another. With none, the exit
+    code is 3, except where Stet's runtime chooses it: 2 if Python dies as it first starts, and 101
+    if the runtime's helper process is killed. The runtime may also log a stack trace.
 
 ## Other rules
 - Names of stops match whatever their case or spacing, or how an accent, an apostrophe, a dash or a

@@ -61,10 +61,15 @@ A network is a JSON file:
 | 1 | Some pairs fall short. The report and the sheet name them, with the best palette found. |
 | 2 | There's a mistake in the network or the command line. Or the color converter couldn't start, as when main.foreign isn't beside the program. The message says which. |
 | 3 | Python failed once it had started, or the report or the sheet couldn't be written. |
+| 101 | Stet's runtime stopped the program, as it does if its helper process is killed. |
 
 If Python dies during the search, it's started again, and you get your seed's usual palette. If that
-fails too, the run ends with exit code 3, and no report or sheet. Either way, Stet's runtime may first
-log a stack trace on standard error.
+fails too, the run ends with exit code 3, and no report or sheet. Stet's runtime sets two limits here.
+- It logs a stack trace on standard error for each call that Python dies in, even if the run then
+  gives its palette.
+- It chooses the exit code in two cases, and neither gives a palette. The code is 2 if Python dies as
+  it first starts. It's 101 if what's killed is the runtime's helper process, which starts Python and
+  has the program's own name.
 
 Three new routes take under a second, a hundred about 15 seconds, and three hundred about a minute.
 A search that falls short tries once more, which doubles that.
