@@ -2,16 +2,11 @@ import codec
 import sha256
 import sim
 import ./converter { Direction }
-import ./sketches { KindMinimums, RouteSketch, Sketch, with_minimums }
+import ./network_files { hub_json, with_minimums }
+import ./sketches { KindMinimums, RouteSketch, Sketch }
 
-// Routes that all meet at one stop, in the given order. The names that begin with # are locked.
 fn hub(names: [Text], minimum: Int, color_blind: Str = "") -> Network {
-  routes = names.map(name => {
-    locked = if name.starts_with("#") { "\"{name}\"" } else { "null" }
-    "\{\"name\": \"{name}\", \"stops\": [\"Hub\"], \"locked\": {locked}}"
-  })
-
-  source = "\{\"minimum_difference\": {minimum}, \"routes\": [{routes.join(",")}]}"
+  source = hub_json(names, minimum)
   Network.parse(if color_blind.is_empty() { source } else { with_minimums(source, color_blind) })
 }
 

@@ -4,7 +4,7 @@ import server/scenarios {
 }
 import sim
 import ./converter { Converter, Direction }
-import ./sketches { with_minimums }
+import ./network_files { hub_json, with_minimums }
 
 const harbor: Str = embed "../examples/harbor.json"
 const harbor_report: Str = embed "../examples/harbor.txt"
@@ -15,19 +15,6 @@ const clash = """
     \{"name": "Ink", "locked": "#000000", "stops": ["y", "x"]},
     \{"name": "Snow", "locked": "#FFFFFF", "stops": ["z"]}]}
   """
-
-fn crowded(minimum: Int) -> Text {
-  """
-    \{"minimum_difference": {minimum}, "routes": [
-      \{"name": "1", "locked": "#0057b8", "stops": ["Hub"]},
-      \{"name": "2", "locked": "#da291c", "stops": ["Hub"]},
-      \{"name": "A", "stops": ["Hub"]},
-      \{"name": "B", "stops": ["Hub"]},
-      \{"name": "C", "stops": ["Hub"]},
-      \{"name": "D", "stops": ["Hub"]},
-      \{"name": "E", "stops": ["Hub"]}]}
-    """
-}
 
 fn with_tool(scene: fn()) {
   scenarios.run(main, autostart: false, files: [("harbor", harbor), ("clash", clash)], scene)
@@ -55,7 +42,7 @@ test "a seed that needs the second search still gives its palette" with scenario
   )
 
   with_tool(() => {
-    write_file("crowded", crowded(minimum))
+    write_file("crowded", hub_json(["#0057b8", "#da291c", "A", "B", "C", "D", "E"], minimum))
     outcome = run_command("crowded --seed {seed}")
     expect outcome.exit_code == exit_code and new_colors(outcome.stdout) == saved
   })

@@ -1,46 +1,42 @@
 import unicode
+import ./network_files { network_json, route_json }
 import ./sketches { Sketch }
 import ./unicode_sets { characters }
 
-fn with_routes(routes: Str, crossings: Str = "") -> Network {
-  Network.parse(
-    `{"minimum_difference": 20, "routes": [` + routes + `], "crossings": [` + crossings + "]}"
-  )
+fn with_routes(routes: [Text], crossings: [(Text, Text)] = []) -> Network {
+  Network.parse(network_json(routes, crossings: crossings))
 }
 
-fn contact_of(first: Str, second: Str, crossings: Str = "") -> Contact? {
-  routes = `{"name": "A", "stops": [` + first + `]}, {"name": "B", "stops": [` + second + "]}"
-  with_routes(routes, crossings).contact(0, 1)
+// Returns how the routes A and B meet, if they have these stops.
+fn contact_of(first: [Text], second: [Text], crossings: [(Text, Text)] = []) -> Contact? {
+  with_routes([route_json("A", first), route_json("B", second)], crossings).contact(0, 1)
 }
 
 test "routes share track if they have two stops in a row in common, in either direction" {
-  expect contact_of(`"x", "y", "z"`, each(`"w", "x", "y"`, `"z", "y"`)) == :track
+  expect contact_of(["x", "y", "z"], each(["w", "x", "y"], ["z", "y"])) == :track
 }
 
 test "routes that only call at the same stops share a stop" {
-  expect contact_of(`"x", "y", "y", "z"`, each(`"w", "y"`, `"x", "z"`, `"y", "y"`)) == :stop
+  expect contact_of(["x", "y", "y", "z"], each(["w", "y"], ["x", "z"], ["y", "y"])) == :stop
 }
 
 test "other routes meet only if a crossing names them, in either order" {
-  expect contact_of(`"x"`, `"y"`) is none
-  expect contact_of("", "") is none
-  expect contact_of(`"x"`, `"y"`, each(`["A", "B"]`, `["b ", "a"]`)) == :crossing
+  expect contact_of(["x"], ["y"]) is none
+  expect contact_of([], []) is none
+  expect contact_of(["x"], ["y"], [each(("A", "B"), ("b ", "a"))]) == :crossing
 }
 
 test "case, spacing and how an accent was typed don't hide a shared stop" {
-  spelling = each(`"CAFÉ SQUARE"`, `" café  square "`, `"Cafe\u0301 Square"`, `"Café\u00a0Square"`)
-  expect contact_of(`"Café Square"`, spelling) == :stop
+  spelling = each("CAFÉ SQUARE", " café  square ", "Cafe\u{301} Square", "Café\u{a0}Square")
+  expect contact_of(["Café Square"], [spelling]) == :stop
 }
 
 test "stops with different names aren't taken for one" {
-  other =
-    each(`"Café"`, `"Square"`, `"Café Street"`, `"Square Café"`, `"Cafe Square"`, `"Café Square 2"`)
-  expect contact_of(`"Café Square"`, other) is none
+  other = each("Café", "Square", "Café Street", "Square Café", "Cafe Square", "Café Square 2")
+  expect contact_of(["Café Square"], [other]) is none
 }
 
-fn is_one_stop(first: Str, second: Str) -> Bool {
-  contact_of(json.quote(first), json.quote(second)) == :stop
-}
+fn is_one_stop(first: Str, second: Str) -> Bool { contact_of([first], [second]) == :stop }
 
 // Each row has ways to type one part of a name, and no row reads like another.
 const parts: List<List<Text>> = [
@@ -114,7 +110,7 @@ test "no letter's case hides a shared stop, in any alphabet" {
 test "no space or invisible character hides a shared stop, or passes for a name" {
   for unseen in characters(each("White_Space", "Default_Ignorable_Code_Point")) {
     expect is_one_stop("Northgate", "{unseen}North{unseen}gate{unseen}")
-    expect contact_of(json.quote("{unseen}"), "") fails json.Error { .. }
+    expect contact_of(["{unseen}"], []) fails json.Error { .. }
   }
 }
 
@@ -180,13 +176,13 @@ test "near misses match a plain model" (routes: SpelledRoutes, crossings: [(u8, 
     .filter(((first, second)) => first != second)
 
   // The names run backward, so that the file's order isn't theirs.
-  entries = List.filled_by(routes.size, index => {
-    stops = routes[index].map(stop => json.quote(stop.typed)).join(",")
-    "\{\"name\": \"{9 - index}\", \"stops\": [{stops}]}"
-  })
+  entries = List.filled_by(
+    routes.size,
+    index => route_json("{9 - index}", routes[index].map(stop => "{stop.typed}")),
+  )
 
-  named = crossed.map(((first, second)) => "[\"{9 - first}\", \"{9 - second}\"]")
-  network = with_routes(entries.join(","), named.join(","))
+  named = crossed.map(((first, second)) => ("{9 - first}", "{9 - second}"))
+  network = with_routes(entries, named)
   expect network.near_misses() == plain_near_misses(routes, crossed)
 }
 
@@ -213,11 +209,8 @@ test "however an apostrophe is typed in any name, the routes meet or she's told"
   (start, end) = each((typed(before, 0), "x{typed(after, 0)}"), ("", "Ain"), ("Tver", ""))
   for (row, mark) in marks {
     for other_row, others in apostrophes {
-      (one, other) = (json.quote(start + mark + end), json.quote(start + others[0] + end))
-      network = with_routes(
-        `{"name": "A", "stops": [` + one + `]}, {"name": "B", "stops": [` + other + "]}"
-      )
-
+      (one, other) = (start + mark + end, start + others[0] + end)
+      network = with_routes([route_json("A", [one]), route_json("B", [other])])
       expect (network.contact(0, 1) is not none) == (row == other_row)
       expect network.near_misses().size == if row == other_row { 0 } else { 1 }
     }
@@ -225,20 +218,24 @@ test "however an apostrophe is typed in any name, the routes meet or she's told"
 }
 
 test "a near miss has the earlier route's first stop that would do, and its first match" {
-  network = with_routes(
-    `{"name": "B", "stops": ["?", "x", "b.", "a.", "b,"]}, `
-      + `{"name": "A", "stops": ["!", "a", "B!", "b"]}`
-  )
+  network = with_routes([
+    route_json("B", ["?", "x", "b.", "a.", "b,"]),
+    route_json("A", ["!", "a", "B!", "b"]),
+  ])
 
   expect network.near_misses()
     == [NearMiss { first: 0, first_stop: "b.", second: 1, second_stop: "B!" }]
 }
 
 test "mistakes in naming routes are refused" {
-  route = `{"name": "A", "stops": []}`
-  expect with_routes(route + `, {"name": "a", "stops": []}`) fails Mistake.repeated_route("a")
-  expect with_routes(route, each(`["A", "Z"]`, `["Z", "A"]`)) fails Mistake.unknown_route("Z")
-  expect with_routes(route, `["A", "a"]`) fails Mistake.crosses_itself("A")
+  route = route_json("A")
+  expect with_routes([route, route_json("a")]) fails Mistake.repeated_route("a")
+  expect with_routes([route], [each(("A", "Z"), ("Z", "A"))]) fails Mistake.unknown_route("Z")
+  expect with_routes([route], [("A", "a")]) fails Mistake.crosses_itself("A")
+}
+
+test "a lock of null is no lock" {
+  expect with_routes([`{"name": "A", "stops": [], "locked": null}`]).routes[0].locked is none
 }
 
 test "a route that's malformed is refused" {
@@ -251,7 +248,7 @@ test "a route that's malformed is refused" {
     `{"name": "A", "stops": [], "lock": "#ff0000"}`,
   )
 
-  expect with_routes(routes) fails json.Error { .. }
+  expect with_routes([routes]) fails json.Error { .. }
 }
 
 test "the minimum has to be given, and is never rounded" {
@@ -269,7 +266,7 @@ fn read_minimums(field: Str) -> List<Difference?> {
 }
 
 test "the color-blind minimums are optional, and so is each kind" {
-  expect with_routes(`{"name": "A", "stops": []}`).color_blind_minimums == ColorBlindMinimums {}
+  expect with_routes([route_json("A")]).color_blind_minimums == ColorBlindMinimums {}
   expect read_minimums(`{}`) == [none, none, none]
   expect read_minimums(`{"deuteranopia": 0}`) == [none, 0, none]
   expect read_minimums(`{"tritanopia": 8, "protanopia": 4.11, "deuteranopia": 200}`)

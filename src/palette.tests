@@ -1,22 +1,18 @@
+import ./network_files { network_json, route_json }
 import ./sketches { KindMinimums, Sketch, gray }
 
 const black = "#000000"
 const white = "#ffffff"
 
-fn two_routes(minimum: Str, first: Str, second: Str) -> Palette {
-  source = """
-    \{"minimum_difference": {minimum}, "routes": [
-      \{"name": "A", "stops": ["x"], "locked": "{first}"},
-      \{"name": "B", "stops": ["x"], "locked": "{second}"}]}
-    """
-
-  Palette(Network.parse(source), [gray(), gray()])
+fn two_routes(minimum: Difference, first: Str, second: Str) -> Palette {
+  routes = [route_json("A", ["x"], first), route_json("B", ["x"], second)]
+  Palette(Network.parse(network_json(routes, minimum)), [gray(), gray()])
 }
 
 test "a pair that's exactly at the minimum meets it" {
-  expect two_routes("100", black, white).compare().short.is_empty()
-  expect two_routes("0", black, black).compare().short.is_empty()
-  expect two_routes("100.01", black, white).compare().short
+  expect two_routes(100, black, white).compare().short.is_empty()
+  expect two_routes(0, black, black).compare().short.is_empty()
+  expect two_routes(100.01, black, white).compare().short
     == [Pair { first: 0, second: 1, contact: :stop, difference: 100 }]
 }
 
@@ -90,7 +86,7 @@ test "each kind that's given is compared as a plain model does" (
 
 test "ground is lost only by a pair that's under the minimum, and closer than it was" {
   (near, far) = ("#333333", "#555555")
-  expect two_routes("50", black, near).has_lost_ground(two_routes("50", black, each(far, white)))
-  expect not two_routes("50", black, far).has_lost_ground(two_routes("50", black, each(near, far)))
-  expect not two_routes("5", black, near).has_lost_ground(two_routes("5", black, white))
+  expect two_routes(50, black, near).has_lost_ground(two_routes(50, black, each(far, white)))
+  expect not two_routes(50, black, far).has_lost_ground(two_routes(50, black, each(near, far)))
+  expect not two_routes(5, black, near).has_lost_ground(two_routes(5, black, white))
 }

@@ -1,6 +1,6 @@
-import json
 import ./candidates { NewColor }
 import ./network { Network }
+import ./network_files { network_json, route_json }
 import ./sketches { KindMinimums, Sketch, gray }
 
 fn drawn(palette: Palette) -> Text { draw(palette, palette.compare(), 1) }
@@ -135,7 +135,7 @@ const font_widths: [Int; 95] = [
 // Whether a route's name ends inside its swatch, which is half of a card. The width is that of its
 // characters outside ASCII, all together.
 fn fits_its_swatch(name: Str, other_width: Int = 0) -> Bool {
-  source = `{"minimum_difference": 0, "routes": [{"stops": [], "name": ` + json.quote(name) + "}]}"
+  source = network_json([route_json(name)])
   picture = swatch(Palette(Network.parse(source), [gray()]), 0, 0, 160).xml()
   size = picture.cut_text(`font-size="`).1?.cut('"').0.to_float() else panic("a label has a size")
   ascii_width = name.bytes.filter(byte => byte < 128).sum(byte => font_widths[byte - ' '])

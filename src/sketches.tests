@@ -3,6 +3,7 @@ import ./candidates { Hls, NewColor }
 import ./color { Difference, Rgb }
 import ./color_blindness { Kind }
 import ./network { Network }
+import ./network_files { network_json, route_json, with_minimums }
 
 pub type Stop = ash | birch | cedar | dock | elm | fort
 pub data RouteSketch { stops: List<Stop>, locked: Rgb? } where stops.size <= 4
@@ -17,16 +18,13 @@ pub fn Sketch.crossed(self) -> List<(Int, Int)> {
 }
 
 pub fn Sketch.json(self) -> Text {
-  var routes = List<Text>()
-  for position, route in @routes {
-    stops = route.stops.map(stop => "\"{stop.name}\"").join(",")
-    locked = if route.locked is some(known) { ",\"locked\":\"{known}\"" } else { "" }
-    routes.push("\{\"name\":\"R{position}\",\"stops\":[{stops}]{locked}}")
-  }
+  routes = List.filled_by(@routes.size, position => {
+    RouteSketch { stops, locked } = @routes[position]
+    route_json("R{position}", stops.map(stop => "{stop.name}"), locked.map(known => "{known}"))
+  })
 
-  crossings = @crossed().map(((first, second)) => "[\"R{first}\",\"R{second}\"]")
-  "\{\"minimum_difference\":{@minimum},\"routes\":[{routes.join(",")}],"
-    + "\"crossings\":[{crossings.join(",")}]}"
+  crossings = @crossed().map(((first, second)) => ("R{first}", "R{second}"))
+  network_json(routes, Difference(@minimum), crossings)
 }
 
 pub fn Sketch.network(self) -> Network { Network.parse(@json()) }
@@ -34,10 +32,6 @@ pub fn Sketch.network(self) -> Network { Network.parse(@json()) }
 // A minimum or none for protanopia, deuteranopia and tritanopia.
 pub type KindMinimums = [KindMinimum?; 3]
 pub type KindMinimum = Int where 0 <= it <= 60
-
-pub fn with_minimums(source: Str, minimums: Str) -> Text {
-  "\{\"color_blind_minimums\": \{{minimums}}, {source.trim_prefix("\{")}"
-}
 
 pub fn Sketch.color_blind_network(self, minimums: KindMinimums) -> Network {
   given = Kind.all.filter_map(kind => minimums[Int(kind)].map(each => "\"{kind.name}\": {each}"))
