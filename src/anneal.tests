@@ -1,7 +1,7 @@
 import codec
 import sha256
 import sim
-import ./converter { Direction }
+import ./mishaps { Mishap, Mishaps, Schedule, Unlucky }
 import ./network_files { hub_json, with_minimums }
 import ./sketches { KindMinimums, RouteSketch, Sketch }
 
@@ -101,37 +101,9 @@ test "a wrong answer from Python ends the search" {
   expect propose(hub(["A"], 20), 1) fails :out_of_range
 }
 
-type Mishap = suspended | crashed
-
-// What befalls each call of Python, in turn. It's a port because the calls that crash can't edit.
-port Mishaps {
-  next() -> Mishap?
-}
-
-shared type Schedule { coming: List<Mishap?> }
-
-Schedule is Mishaps {
-  fn next(edit self) -> Mishap? {
-    if @coming.is_empty() { none } else { @coming.remove(0) }
-  }
-}
-
-// The real Python, but for those mishaps. A crash is a panic in the call, as a real one is.
-type Unlucky {}
-
-Unlucky is Converter {
-  fn convert(self, direction: Direction, batch: [F64]) -> Converter.convert {
-    match Mishaps.next() {
-      none => Converter.convert(direction, batch)
-      some(:suspended) => :timed_out
-      some(:crashed) => panic("Python died")
-    }
-  }
-}
-
-fn propose_despite(mishaps: [Mishap?], sketch: Sketch, seed: u64) -> List<Rgb> {
-  sim.allow_panics(mishaps.count(mishap => mishap == :crashed))
-  with Mishaps = Schedule { coming: copy mishaps } {
+fn propose_despite(coming: [Mishap?], sketch: Sketch, seed: u64) -> List<Rgb> {
+  sim.allow_panics(coming.count(mishap => mishap == :crashed))
+  with Mishaps = Schedule { coming: copy coming } {
     with Converter = Unlucky {} { propose(sketch.network(), seed, 3).colors }
   }
 }
@@ -139,9 +111,9 @@ fn propose_despite(mishaps: [Mishap?], sketch: Sketch, seed: u64) -> List<Rgb> {
 test "a suspension or a crash, wherever and however often, doesn't change the palette" (
   sketch: Sketch,
   seed: u64,
-  mishaps: [Mishap?; 14],
+  drawn: [Mishap?; 14],
 ) {
-  never_two_in_a_row = mishaps.flat_map(mishap => {
+  never_two_in_a_row = drawn.flat_map(mishap => {
     if mishap is none { [mishap][..] } else { [mishap, none][..] }
   })
 
@@ -156,8 +128,8 @@ test "two suspensions or crashes in a row, at any call, end the search with no p
   second: Mishap,
 ) {
   // Every search has at least eight calls.
-  mishaps = List.filled<Mishap?>(each(0..8), none) + [some(first), some(second)]
-  expect propose_despite(mishaps, sketch, seed) fails candidates.ConversionError(_)
+  coming = List.filled<Mishap?>(each(0..8), none) + [some(first), some(second)]
+  expect propose_despite(coming, sketch, seed) fails candidates.ConversionError(_)
 }
 
 fn for_each_kind(minimum: Int) -> Text {
@@ -172,10 +144,9 @@ fn worst_shortfalls(
   colors: [Rgb],
 ) -> (Difference, Difference) {
   var ordinary: Difference = 0, worst: Difference = 0
-  for second, later in sketch.routes {
-    for first, earlier in sketch.routes[..second] {
-      has_new_route = earlier.locked is none or later.locked is none
-      if not (has_new_route and sketch.meets(first, second)) { continue }
+  for second in 0..sketch.routes.size {
+    for first in 0..second {
+      if not (sketch.has_new_route(first, second) and sketch.meets(first, second)) { continue }
       difference = color.difference(colors[first], colors[second])
       ordinary = max(ordinary, Difference(sketch.minimum) - difference)
       for kind in Kind.all {

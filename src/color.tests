@@ -1,4 +1,4 @@
-fn hex(text: Str) -> Rgb { Rgb.read(text) else panic("that's a color") }
+pub fn hex(text: Str) -> Rgb { Rgb.read(text) else panic("that's a color") }
 
 test "a color reads back from its text" (color: Rgb) { expect Rgb.read("{color}") == color }
 

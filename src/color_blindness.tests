@@ -1,4 +1,4 @@
-fn hex(text: Str) -> Rgb { Rgb.read(text) else panic("that's a color") }
+import ./color { hex }
 
 // These were worked out in Python. The first four go out of range, and the last is on the straight
 // part of sRGB's curve.

@@ -3,7 +3,8 @@ import server/scenarios {
   CommandResult, main_host, read_file, run_command, start_command, write_file,
 }
 import sim
-import ./converter { Converter, Direction }
+import ./converter { Converter }
+import ./mishaps { Mishaps, Schedule, Unlucky }
 import ./network_files { hub_json, with_minimums }
 
 const harbor: Str = embed "../examples/harbor.json"
@@ -14,6 +15,15 @@ const clash = """
     \{"name": "Coal", "locked": "#000000", "stops": ["x", "y"]},
     \{"name": "Ink", "locked": "#000000", "stops": ["y", "x"]},
     \{"name": "Snow", "locked": "#FFFFFF", "stops": ["z"]}]}
+  """
+
+// Red and Airport have nearly alike stops.
+const four_routes = """
+  \{"minimum_difference": 20, "routes": [
+    \{"name": "Red", "locked": "#da291c", "stops": ["Northgate", "Queen's Park"]},
+    \{"name": "Blue", "locked": "#0057b8", "stops": ["Northgate", "Docks"]},
+    \{"name": "Airport", "stops": ["Queens Park", "Airport"]},
+    \{"name": "Harbor", "stops": ["Docks", "Airport"]}]}
   """
 
 fn with_tool(scene: fn()) {
@@ -228,14 +238,7 @@ test "stops that differ by more, or have nothing left, aren't nearly alike" with
 }
 
 test "nearly alike stops don't change a saved seed's palette" with scenarios {
-  source = """
-    \{"minimum_difference": 20, "routes": [
-      \{"name": "Red", "locked": "#da291c", "stops": ["Northgate", "Queen’s Park"]},
-      \{"name": "Blue", "locked": "#0057b8", "stops": ["Northgate", "Docks"]},
-      \{"name": "Airport", "stops": ["Queens Park", "Airport"]},
-      \{"name": "Harbor", "stops": ["Docks", "Airport"]}]}
-    """
-
+  source = four_routes.replace("'", "’")
   expected = """
     Palette for seed 7:
     Red      #da291c  locked
@@ -473,16 +476,7 @@ test "locked routes that look alike to color-blind riders only get a warning" wi
 }
 
 test "each kind has a part, in order, before any nearly alike stops" with scenarios {
-  source = """
-    \{"minimum_difference": 20,
-      "color_blind_minimums": \{"protanopia": 0, "deuteranopia": 10, "tritanopia": 8},
-      "routes": [
-        \{"name": "Red", "locked": "#da291c", "stops": ["Northgate", "Queen's Park"]},
-        \{"name": "Blue", "locked": "#0057b8", "stops": ["Northgate", "Docks"]},
-        \{"name": "Airport", "stops": ["Queens Park", "Airport"]},
-        \{"name": "Harbor", "stops": ["Docks", "Airport"]}]}
-    """
-
+  source = with_minimums(four_routes, `"protanopia": 0, "deuteranopia": 10, "tritanopia": 8`)
   expected = """
     Palette for seed 7:
     Red      #da291c  locked
@@ -810,14 +804,7 @@ test "a new route's shortfalls are listed with locked pairs hidden" with scenari
 }
 
 test "a kind's part and nearly alike stops are listed with locked pairs hidden" with scenarios {
-  source = """
-    \{"minimum_difference": 20, "color_blind_minimums": \{"deuteranopia": 10}, "routes": [
-      \{"name": "Red", "locked": "#da291c", "stops": ["Northgate", "Queen's Park"]},
-      \{"name": "Blue", "locked": "#0057b8", "stops": ["Northgate", "Docks"]},
-      \{"name": "Airport", "stops": ["Queens Park", "Airport"]},
-      \{"name": "Harbor", "stops": ["Docks", "Airport"]}]}
-    """
-
+  source = with_minimums(four_routes, `"deuteranopia": 10`)
   expected = """
     Palette for seed 7:
     Red      #da291c  locked
@@ -916,14 +903,8 @@ test "if Python answers wrongly there's no palette, and the exit code is 3" with
   })
 }
 
-type Crashing {}
-
-Crashing is Converter {
-  fn convert(self, _direction: Direction, _batch: [F64]) -> Converter.convert { panic("it died") }
-}
-
 test "if Python keeps crashing there's no report or sheet, and the exit code is 3"
-    with scenarios, Converter = Crashing {} {
+    with scenarios, Mishaps = Schedule { coming: [:crashed, :crashed] }, Converter = Unlucky {} {
   sim.allow_panics(2)
   with_tool(() => {
     outcome = run_command("harbor --sheet out.svg")

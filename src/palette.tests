@@ -50,12 +50,12 @@ fn plain_comparison(
   minimum: Difference,
 ) -> SeenComparison {
   var seen = SeenComparison { kind, minimum, short: [], enough: [], locked_alike: [] }
-  for second, later in sketch.routes {
-    for first, earlier in sketch.routes[..second] {
+  for second in 0..sketch.routes.size {
+    for first in 0..second {
       if not sketch.meets(first, second) { continue }
       difference = kind.difference(colors[first], colors[second])
       pair = Pair { first, second, contact: sketch.network().contact(first, second), difference }
-      if earlier.locked is none or later.locked is none {
+      if sketch.has_new_route(first, second) {
         if difference < minimum { seen.short.push(pair) } else { seen.enough.push(pair) }
       } else if difference < minimum {
         seen.locked_alike.push(pair)
