@@ -1,16 +1,17 @@
+// Tests of whole runs, on a simulated machine. This file has the plainest, and the helpers for
+// those in end_to_end/, which has a file for each topic.
 import file_details
 import server/scenarios {
   CommandResult, main_host, read_file, run_command, start_command, write_file,
 }
-import sim
 import ./converter { Converter }
-import ./mishaps { Mishaps, Schedule, Unlucky }
-import ./network_files { hub_json, with_minimums }
+import ./network_files { with_minimums }
 
-const harbor: Str = embed "../examples/harbor.json"
-const harbor_report: Str = embed "../examples/harbor.txt"
+pub const harbor: Str = embed "../examples/harbor.json"
+pub const harbor_report: Str = embed "../examples/harbor.txt"
 
-const clash = """
+// Coal and Ink are locked to one color, and share track.
+pub const clash = """
   \{"minimum_difference": 20, "crossings": [["Snow", "Coal"]], "routes": [
     \{"name": "Coal", "locked": "#000000", "stops": ["x", "y"]},
     \{"name": "Ink", "locked": "#000000", "stops": ["y", "x"]},
@@ -18,7 +19,7 @@ const clash = """
   """
 
 // Red and Airport have nearly alike stops.
-const four_routes = """
+pub const four_routes = """
   \{"minimum_difference": 20, "routes": [
     \{"name": "Red", "locked": "#da291c", "stops": ["Northgate", "Queen's Park"]},
     \{"name": "Blue", "locked": "#0057b8", "stops": ["Northgate", "Docks"]},
@@ -26,47 +27,21 @@ const four_routes = """
     \{"name": "Harbor", "stops": ["Docks", "Airport"]}]}
   """
 
-fn with_tool(scene: fn()) {
+// Runs a scene on a machine that has the program, and the files "harbor" and "clash".
+pub fn with_tool(scene: fn()) {
   scenarios.run(main, autostart: false, files: [("harbor", harbor), ("clash", clash)], scene)
 }
 
-// If this fails after a change to the search, designers' saved seeds have stopped working.
-test "the example's seed still gives its palette" with scenarios {
+// Expects just this outcome of a run on a file that holds `source`.
+pub fn expect_run(source: Str, expected: CommandResult, options: Str = "") {
   with_tool(() => {
-    expect run_command(each("harbor", "harbor --seed 1")) == CommandResult { stdout: harbor_report }
+    write_file("typed", source)
+    expect run_command("typed {options}") == expected
   })
 }
 
-fn new_colors(printed: Str) -> Text {
-  rows = printed.lines().filter(line => line.ends_with("  new"))
-  rows.filter_map(row => row.words().get(1)).join(" ")
-}
-
-// The same goes for these. The second search reaches a minimum of 42, and falls short of 50.
-test "a seed that needs the second search still gives its palette" with scenarios {
-  set_time_limit(120s)
-
-  (minimum, seed, exit_code, saved) = each(
-    (42, 4, 0, "#315800 #01d869 #feb60c #0dd0fd #fe94f7"),
-    (50, 5, 1, "#ffb600 #26590c #00ff30 #ff99ff #00dcff"),
-  )
-
-  with_tool(() => {
-    write_file("crowded", hub_json(["#0057b8", "#da291c", "A", "B", "C", "D", "E"], minimum))
-    outcome = run_command("crowded --seed {seed}")
-    expect outcome.exit_code == exit_code and new_colors(outcome.stdout) == saved
-  })
-
-  // Both searches ran. Python is asked twice for the starting colors, and twice in each round.
-  expect Converter.convert.calls.size == 2 * (1 + 2 * anneal.usual_rounds)
-}
-
-test "another seed is printed, with another palette" with scenarios {
-  with_tool(() => {
-    printed = run_command("harbor --seed 18446744073709551615").stdout
-    expect printed.starts_with("Palette for seed 18446744073709551615:\n")
-    expect printed.lines()[8] != harbor_report.lines()[8]
-  })
+pub fn refusal(message: Str) -> CommandResult {
+  CommandResult { exit_code: 2, stderr: "linecolors: {message}\n" }
 }
 
 test "a pair that falls short is named, and the exit code is 1" with scenarios {
@@ -116,13 +91,6 @@ test "a clash is reported though its stop was typed in two ways" with scenarios 
     write_file("typed", source)
     outcome = run_command("typed")
     expect outcome.exit_code == 1 and outcome.stdout.contains("0.00  A  B  share a stop")
-  })
-}
-
-fn expect_run(source: Str, expected: CommandResult, options: Str = "") {
-  with_tool(() => {
-    write_file("typed", source)
-    expect run_command("typed {options}") == expected
   })
 }
 
@@ -878,10 +846,6 @@ test "the help describes --hide-locked-pairs, which takes no value" with scenari
   })
 }
 
-fn refusal(message: Str) -> CommandResult {
-  CommandResult { exit_code: 2, stderr: "linecolors: {message}\n" }
-}
-
 test "bad input is explained, and the exit code is 2" with scenarios {
   with_tool(() => {
     expect run_command("missing") == refusal(`"missing": no such file or folder`)
@@ -890,35 +854,6 @@ test "bad input is explained, and the exit code is 2" with scenarios {
     write_file("bad", clash.replace(`["Snow"`, `["Sleet"`))
     expect run_command("bad") == refusal(`bad: a crossing names "Sleet", which isn't a route`)
     expect run_command("clash --seed -1").exit_code == 2
-  })
-}
-
-test "if Python answers wrongly there's no palette, and the exit code is 3" with scenarios {
-  Converter.convert.answer_next(:ok([]))
-  with_tool(() => {
-    expect run_command("harbor") == CommandResult {
-      exit_code: 3,
-      stderr: "linecolors: Python's colorsys failed: it returned the wrong number of values\n",
-    }
-  })
-}
-
-test "if Python keeps crashing there's no report or sheet, and the exit code is 3"
-    with scenarios, Mishaps = Schedule { coming: [:crashed, :crashed] }, Converter = Unlucky {} {
-  sim.allow_panics(2)
-  with_tool(() => {
-    outcome = run_command("harbor --sheet out.svg")
-    expect outcome.exit_code == 3 and outcome.stdout == "" and read_file("out.svg") is none
-    expect outcome.stderr.lines().last()
-      == "linecolors: Python's colorsys failed: it crashed, or couldn't be reached"
-  })
-}
-
-// If the program is suspended while it waits for Python, the time limit runs out all the same.
-test "a run that was suspended for minutes still gives its palette" with scenarios {
-  Converter.convert.answer_next(:timed_out)
-  with_tool(() => {
-    expect run_command("harbor") == CommandResult { stdout: harbor_report }
   })
 }
 
