@@ -1,6 +1,7 @@
 // Tests of whole runs, on a simulated machine. This file has the plainest, and the helpers for
 // those in end_to_end/, which has a file for each topic.
 import server/scenarios { CommandResult, run_command, write_file }
+import ./network_files { network_json, route_json }
 
 pub const harbor: Str = embed "../examples/harbor.json"
 pub const harbor_report: Str = embed "../examples/harbor.txt"
@@ -73,4 +74,9 @@ test "bad input is explained, and the exit code is 2" with scenarios {
     expect run_command("bad") == refusal(`bad: a crossing names "Sleet", which isn't a route`)
     expect run_command("clash --seed -1").exit_code == 2
   })
+}
+
+test "two routes whose names differ only in case and spacing are refused" with scenarios {
+  source = network_json([route_json("Night Bus", ["A"]), route_json("night  bus", ["B"])])
+  expect_run(source, refusal(`typed: two routes are named "night  bus"`))
 }

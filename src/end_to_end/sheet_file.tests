@@ -9,8 +9,8 @@ import ../main { clash, refusal, with_tool }
 
 const docks = """
   \{"minimum_difference": 20, "routes": [
-    \{"name": "Red", "locked": "#da291c", "stops": ["Docks"]},
-    \{"name": "Ferry", "stops": ["Docks"]}]}
+    \{"name": "Red", "locked": "#da291c", "stops": ["Museum", "Central", "Docks"]},
+    \{"name": "Ferry", "stops": ["Docks", "Beach"]}]}
   """
 
 const park = """
@@ -173,5 +173,26 @@ test "if the sheet can't be saved, the palette is still printed" with scenarios 
     outcome = run_command("clash --sheet nowhere/out.svg")
     expect outcome.exit_code == 3 and outcome.stderr.contains("the sheet wasn't saved")
     expect outcome.stdout == run_command("clash").stdout
+  })
+}
+
+test "a new route's palette isn't lost with a sheet that can't be saved" with scenarios {
+  expected = """
+    Palette for seed 1:
+    Red    #da291c  locked
+    Ferry  #f2a6ae  new
+
+    The minimum difference of 20.00 is met by 1 of 1 pair of neighboring routes.
+
+    Most likely to be confused:
+    30.71  Red  Ferry  share a stop
+
+    """
+
+  with_tool(() => {
+    write_file("network.json", docks)
+    outcome = run_command("network.json --sheet nowhere/sheet.svg")
+    expect outcome.exit_code == 3 and outcome.stdout == expected
+    expect outcome.stderr.contains("the sheet wasn't saved")
   })
 }
