@@ -28,11 +28,12 @@ const out_of_reach = 125.0
 
 // A route, as the search sees it.
 data Line {
-  route: Int,            // its position in the network
-  meets: List<Bool>,     // for each line
-  origin: Hls?,          // the candidate that its color came from, or none if it's locked
-  favorite: F64?,        // the direction in CIELAB that it leans toward, in radians
+  route: Int,         // its position in the network
+  meets: List<Bool>,  // for each line
+  is_locked: Bool,
+  origin: Hls,           // the candidate that its proposed color came from
   proposed: NewColor,    // unused if it's locked
+  favorite: F64?,        // the direction in CIELAB that it leans toward, in radians
   lab: Lab,              // its locked or proposed color
   seen: List<Lab> = [],  // the same, as it's seen with each kind in the search's goal
 }
@@ -94,9 +95,10 @@ fn Search.new(map: Network, seed: u64) -> Search {
     lines.push(Line {
       route,
       meets: order.map(other => map.contact(route, other) is not none),
-      origin: if locked is none { starts[index] } else { none },
-      favorite: tau * rng.float(),
+      is_locked: locked is not none,
+      origin: starts[index],
       proposed: start_colors[index],
+      favorite: tau * rng.float(),
       lab: rgb.lab(),
     })
   }
@@ -106,10 +108,10 @@ fn Search.new(map: Network, seed: u64) -> Search {
 
 fn Search.run_round(edit self, temperature: F64) {
   var movable = List<Int>(), batch = List<Hls>()
-  for index in 0..@lines.size {
-    origin = @lines[index].origin else continue
+  for index, line in @lines {
+    if line.is_locked { continue }
     movable.push(index)
-    for _ in 0..candidates_per_route { batch.push(candidate_after(origin, edit @rng)) }
+    for _ in 0..candidates_per_route { batch.push(candidate_after(line.origin, edit @rng)) }
   }
 
   converted = candidates.new_colors(batch)
@@ -221,10 +223,10 @@ fn Score.is_better_than(self, other: Score) -> Bool {
 fn Search.score(self) -> Score {
   var score = Score { falls_short: false, cost: 0.0 }
   for index, line in @lines {
-    if line.origin is none { continue }
+    if line.is_locked { continue }
     score.cost += style_cost(line.lab) + line.whim_cost(line.lab)
     for position, other in @lines {
-      if position >= index and other.origin is not none { continue }
+      if position >= index and not other.is_locked { continue }
       is_meeting = line.meets[position]
       score.cost += @pair_cost(line.lab, other.lab, is_meeting)
       if is_meeting and color.ciede2000(line.lab, other.lab) < @target { score.falls_short = true }

@@ -139,7 +139,7 @@ fn Search.standing(self) -> Standing {
   var standing = Standing { cost: @score().cost }
   for index, line in @lines {
     for position, other in @lines[..index] {
-      if not line.meets[position] or (line.origin is none and other.origin is none) { continue }
+      if not line.meets[position] or (line.is_locked and other.is_locked) { continue }
       difference = rounded_difference(line.lab, other.lab)
       if difference < goal.floors[index][position] { standing.is_under_floor = true }
       standing.worst_ordinary = max(standing.worst_ordinary, goal.ordinary_minimum - difference)
