@@ -55,7 +55,7 @@ pub fn propose(network: Network, seed: u64, rounds: Size = usual_rounds) -> Pale
   search.anneal(rounds)
   if search.score().falls_short {
     // The minimum matters more than variety.
-    for edit line in search.lines { line.favorite = none }
+    search.drop_favorites()
     search.anneal(rounds)
   }
 
@@ -65,6 +65,10 @@ pub fn propose(network: Network, seed: u64, rounds: Size = usual_rounds) -> Pale
 
 fn Search.palette(self, map: Network) -> Palette {
   Palette(map, @lines.sorted_by(line => line.route).map(line => line.proposed))
+}
+
+fn Search.drop_favorites(edit self) {
+  for edit line in @lines { line.favorite = none }
 }
 
 // Heats and cools the lines, and leaves them at the best palette that they had along the way.

@@ -7,12 +7,19 @@ import ./color_blindness { Kind }
 const ordinary_weight = 0.5
 const seen_weight = 0.1
 
-// Each stage heats and cools the best palette so far. The first keeps the seed's favorite hues. The
-// second drops them, and may pass under the floors on its way. The last never gives up any ground.
-table Stage | temperature: F64 | stride: Difference {
-  varied    | 0.5              | 5
-  roaming   | 0.5              | 5
-  polishing | 0.01             | 0.25
+// What a stage never gives up, even for a round.
+type Hold =
+  | nothing
+  | floors      // the ordinary difference that each two lines have to keep
+  | everything  // the floors, and that no color-blind shortfall is worse than the best palette's
+
+// Each stage heats the best palette so far, and cools it again.
+// - `heat` is the temperature that it starts at, and the search's rounds are divided by `haste`.
+// - `stride` is how much it aims to lessen the worst color-blind shortfall by.
+table Stage | heat: F64 | haste: Int | stride: Difference | drops_favorites: Bool | hold: Hold {
+  varied    | 0.5       | 1          | 5                  | false                 | :floors
+  roaming   | 0.5       | 1          | 5                  | true                  | :nothing
+  polishing | 0.01      | 2          | 0.25               | false                 | :everything
 }
 
 data KindMinimum { kind: Kind, minimum: Difference }
@@ -34,12 +41,9 @@ fn Search.adapt_for_color_blindness(edit self, usual: Palette, rounds: Size) -> 
 
   if not usual.compare().has_color_blind_shortfall() { return usual }
   @set_goal(usual)
-  if not @run_stage(:varied, rounds).meets_every_minimum() {
-    for edit line in @lines { line.favorite = none }
-    _ = @run_stage(:roaming, rounds)
-  }
+  if not @run_stage(:varied, rounds).meets_every_minimum() { _ = @run_stage(:roaming, rounds) }
 
-  _ = @run_stage(:polishing, rounds / 2)
+  _ = @run_stage(:polishing, rounds)
 
   // The floors should see to this, but the rule doesn't rely on the search.
   adapted = @palette(usual.network)
@@ -72,12 +76,14 @@ fn Search.as_seen(self, rgb: Rgb) -> List<Lab> {
 }
 
 // Leaves the lines at the best palette that they had along the way, and returns its standing.
-fn Search.run_stage(edit self, stage: Stage, rounds: Size) -> Standing {
+fn Search.run_stage(edit self, stage: Stage, full_rounds: Size) -> Standing {
+  if stage.drops_favorites { @drop_favorites() }
+  rounds = full_rounds / stage.haste
   var best = @lines, best_standing = @standing()
   for round in 0..rounds {
     edit goal = @current_goal()
     (goal.stage, goal.worst_seen) = (stage, best_standing.worst_seen)
-    @run_round(cooled(stage.temperature, F64(round) / F64(rounds)))
+    @run_round(cooled(stage.heat, F64(round) / F64(rounds)))
     standing = @standing()
     if standing >= best_standing { continue }
     if standing.worst_ordinary < best_standing.worst_ordinary {
@@ -97,7 +103,7 @@ fn Search.current_goal(self) -> edit ColorBlindGoal { @goal else panic("the goal
 // What two lines that meet cost for their ordinary difference, on top of the usual.
 fn ColorBlindGoal.ordinary_cost(self, first: Int, second: Int, distance: F64) -> F64 {
   is_under_floor = color.round_down(distance) < @floors[first][second]
-  if is_under_floor and @stage != :roaming { return F64.infinity() }
+  if is_under_floor and @stage.hold != :nothing { return F64.infinity() }
   ordinary_weight * shortfall(distance, @ordinary_minimum)
 }
 
@@ -109,7 +115,7 @@ fn ColorBlindGoal.seen_cost(self, first: [Lab], second: [Lab]) -> F64 {
   for index, each in @kinds {
     distance = color.ciede2000(first[index], second[index])
     is_new_worst = each.minimum - color.round_down(distance) > @worst_seen
-    if is_new_worst and @stage == :polishing { return F64.infinity() }
+    if is_new_worst and @stage.hold == :everything { return F64.infinity() }
     cost += seen_weight * shortfall(distance, each.minimum)
       + (shortfall(distance, each.minimum - tolerated) / F64(@stage.stride)).powi(2)
   }
