@@ -53,7 +53,7 @@ pub fn propose(network: Network, seed: u64, rounds: Size = usual_rounds) -> Pale
 
   var search = Search.new(network, seed)
   search.anneal(rounds)
-  if search.score().falls_short {
+  if search.usual_standing().is_under_floor {
     // The minimum matters more than variety.
     search.drop_favorites()
     search.anneal(rounds)
@@ -73,11 +73,11 @@ fn Search.drop_favorites(edit self) {
 
 // Heats and cools the lines, and leaves them at the best palette that they had along the way.
 fn Search.anneal(edit self, rounds: Size) {
-  var best = @lines, best_score = @score()
+  var best = @lines, best_standing = @usual_standing()
   for round in 0..rounds {
     @run_round(cooled(first_temperature, F64(round) / F64(rounds)))
-    score = @score()
-    if score.is_better_than(best_score) { (best, best_score) = (copy @lines, score) }
+    standing = @usual_standing()
+    if standing < best_standing { (best, best_standing) = (copy @lines, standing) }
   }
 
   @lines = best
@@ -216,26 +216,33 @@ fn Line.whim_cost(self, lab: Lab) -> F64 {
 
 fn outside(value: F64, low: F64, high: F64) -> F64 { max(max(low - value, value - high), 0.0) }
 
-data Score { falls_short: Bool, cost: F64 }
-
-// A palette that meets the minimum beats any that doesn't, whatever it costs.
-fn Score.is_better_than(self, other: Score) -> Bool {
-  if @falls_short == other.falls_short { @cost < other.cost } else { other.falls_short }
+// How good a palette is. Less is better, and each field outranks those below it. Pairs of locked
+// routes are left out, since nothing can be done about them.
+data Standing {
+  is_under_floor: Bool = false,    // whether two lines that meet are closer than the goal allows
+  worst_ordinary: Difference = 0,  // the worst ordinary shortfall, if the goal allows one
+  worst_seen: Difference = 0,      // the worst color-blind shortfall
+  cost: F64 = 0.0,
 }
 
-// Pairs of locked routes are left out, since nothing can be done about them.
-fn Search.score(self) -> Score {
-  var score = Score { falls_short: false, cost: 0.0 }
+Standing is Ordered
+
+// Every pair's floor is the minimum, so a palette that meets that beats any that doesn't, whatever
+// it costs.
+fn Search.usual_standing(self) -> Standing {
+  var standing = Standing {}
   for index, line in @lines {
     if line.is_locked { continue }
-    score.cost += style_cost(line.lab) + line.whim_cost(line.lab)
+    standing.cost += style_cost(line.lab) + line.whim_cost(line.lab)
     for position, other in @lines {
       if position >= index and not other.is_locked { continue }
       is_meeting = line.meets[position]
-      score.cost += @pair_cost(line.lab, other.lab, is_meeting)
-      if is_meeting and color.ciede2000(line.lab, other.lab) < @target { score.falls_short = true }
+      standing.cost += @pair_cost(line.lab, other.lab, is_meeting)
+      if is_meeting and color.ciede2000(line.lab, other.lab) < @target {
+        standing.is_under_floor = true
+      }
     }
   }
 
-  score
+  standing
 }

@@ -127,22 +127,12 @@ fn shortfall(distance: F64, minimum: Difference) -> F64 {
   max(min(F64(minimum), out_of_reach) - distance, 0.0)
 }
 
-// Less is better, and each field outranks those below it.
-data Standing {
-  is_under_floor: Bool = false,
-  worst_ordinary: Difference = 0,
-  worst_seen: Difference = 0,
-  cost: F64,
-}
-
-Standing is Ordered
-
 fn Standing.meets_every_minimum(self) -> Bool { @worst_ordinary == 0 and @worst_seen == 0 }
 
 // The differences are rounded as the report's are, so the two agree on a pair that's at a minimum.
 fn Search.standing(self) -> Standing {
   goal = @current_goal()
-  var standing = Standing { cost: @score().cost }
+  var standing = Standing { cost: @usual_standing().cost }
   for index, line in @lines {
     for position, other in @lines[..index] {
       if not line.meets[position] or (line.is_locked and other.is_locked) { continue }
