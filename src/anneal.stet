@@ -3,6 +3,10 @@
 // Each round draws a batch of candidates for every unlocked route, has Python convert the batch,
 // and offers the candidates one at a time. They're rounded before they're scored, so rounding can't
 // spoil a palette afterward.
+//
+// The usual search is here, and the color-blind one goes on from its palette. They share one loop,
+// and differ in their `Goal`. Saved seeds rely on every random draw, and on the order in which
+// costs are added up.
 part anneal_color_blind
 
 import math { tau }
@@ -16,7 +20,7 @@ import ./spelling
 
 pub const usual_rounds = 800
 const candidates_per_route = 12
-const first_temperature = 0.5
+const usual_temperature = 0.5
 const last_temperature = 0.0002
 
 // Paler lines vanish on white paper, and darker ones look like the black of the labels.
@@ -28,18 +32,44 @@ const out_of_reach = 125.0
 
 // A route, as the search sees it.
 data Line {
-  route: Int,         // its position in the network
-  meets: List<Bool>,  // for each line
-  is_locked: Bool,
+  route: Int,            // its position in the network
+  meets: List<Bool>,     // for each line
+  is_locked: Bool,       // if so, the search never moves it
   origin: Hls,           // the candidate that its proposed color came from
   proposed: NewColor,    // unused if it's locked
   favorite: F64?,        // the direction in CIELAB that it leans toward, in radians
   lab: Lab,              // its locked or proposed color
-  seen: List<Lab> = [],  // the same, as it's seen with each kind in the search's goal
+  seen: List<Lab> = [],  // the same, as it's seen with each kind that the goal has
 }
 
-// There's no goal until the usual search has ended, so color-blind minimums can't affect that.
-type Search { target: F64, lines: List<Line>, rng: Rng, goal: ColorBlindGoal? = none }
+type Search { target: F64, lines: List<Line>, rng: Rng }
+
+// What a search works toward, besides the costs that every search has.
+trait Goal {
+  // Returns a color as it's seen with each kind of color blindness that the goal has.
+  as_seen(self, rgb: Rgb) -> List<Lab>
+
+  // What two lines that meet cost for their ordinary distance, and for their colors as seen.
+  ordinary_cost(self, first: Int, second: Int, distance: F64) -> F64
+  seen_cost(self, first: [Lab], second: [Lab]) -> F64
+
+  standing(self, search: Search) -> Standing
+
+  // The search calls this whenever it finds a palette that's better than any before.
+  note_best(edit self, lines: [Line], standing: Standing)
+}
+
+// This adds no costs, and knows nothing of color-blind minimums, so they can't affect a seed's
+// usual palette.
+data UsualGoal {}
+
+UsualGoal is Goal {
+  fn as_seen(self, _rgb: Rgb) -> List<Lab> { [] }
+  fn ordinary_cost(self, _first: Int, _second: Int, _distance: F64) -> F64 { 0.0 }
+  fn seen_cost(self, _first: [Lab], _second: [Lab]) -> F64 { 0.0 }
+  fn standing(self, search: Search) -> Standing { search.usual_standing() }
+  fn note_best(edit self, _lines: [Line], _standing: Standing) {}
+}
 
 // The list of ports keeps out the clock and all randomness but the seed's. Tasks can tell the time,
 // so they're only for surviving a crash of Python.
@@ -51,12 +81,12 @@ pub fn propose(network: Network, seed: u64, rounds: Size = usual_rounds) -> Pale
     any Search.adapt_for_color_blindness returned adapted { identical(result, adapted) }
   }
 
-  var search = Search.new(network, seed)
-  search.anneal(rounds)
+  var search = Search.new(network, seed), goal = UsualGoal {}
+  search.anneal(edit goal, usual_temperature, rounds)
   if search.usual_standing().is_under_floor {
     // The minimum matters more than variety.
     search.drop_favorites()
-    search.anneal(rounds)
+    search.anneal(edit goal, usual_temperature, rounds)
   }
 
   usual = search.palette(network)
@@ -72,12 +102,15 @@ fn Search.drop_favorites(edit self) {
 }
 
 // Heats and cools the lines, and leaves them at the best palette that they had along the way.
-fn Search.anneal(edit self, rounds: Size) {
-  var best = @lines, best_standing = @usual_standing()
+fn Search.anneal(edit self, edit goal: any Goal, temperature: F64, rounds: Size) {
+  var best = @lines, best_standing = goal.standing(self)
   for round in 0..rounds {
-    @run_round(cooled(first_temperature, F64(round) / F64(rounds)))
-    standing = @usual_standing()
-    if standing < best_standing { (best, best_standing) = (copy @lines, standing) }
+    @run_round(goal, cooled(temperature, F64(round) / F64(rounds)))
+    standing = goal.standing(self)
+    if standing < best_standing {
+      (best, best_standing) = (copy @lines, standing)
+      goal.note_best(best, standing)
+    }
   }
 
   @lines = best
@@ -110,7 +143,7 @@ fn Search.new(map: Network, seed: u64) -> Search {
   Search { target: min(F64(map.minimum), out_of_reach), lines, rng }
 }
 
-fn Search.run_round(edit self, temperature: F64) {
+fn Search.run_round(edit self, goal: any Goal, temperature: F64) {
   var movable = List<Int>(), batch = List<Hls>()
   for index, line in @lines {
     if line.is_locked { continue }
@@ -120,13 +153,13 @@ fn Search.run_round(edit self, temperature: F64) {
 
   converted = candidates.new_colors(batch)
   for turn, index in movable {
-    var cost = @line_cost(index, @lines[index].lab, @lines[index].seen, F64.infinity())
+    var cost = @line_cost(goal, index, @lines[index].lab, @lines[index].seen, F64.infinity())
     for at in turn * candidates_per_route..(turn + 1) * candidates_per_route {
       // Metropolis's rule. Drawing the limit first lets a hopeless candidate be dropped early.
       limit = cost - temperature * (1.0 - @rng.float()).ln()
       lab = converted[at].rgb.lab()
-      seen = @as_seen(converted[at].rgb)
-      new_cost = @line_cost(index, lab, seen, limit)
+      seen = goal.as_seen(converted[at].rgb)
+      new_cost = @line_cost(goal, index, lab, seen, limit)
       if new_cost > limit { continue }
       cost = new_cost
       edit line = @lines[index]
@@ -162,32 +195,31 @@ fn reflect(value: F64, low: F64, high: F64) -> F64 {
 }
 
 // What it would cost to give a line this color. It stops adding once it's over the limit.
-fn Search.line_cost(self, index: Int, lab: Lab, seen: [Lab], limit: F64) -> F64 {
+fn Search.line_cost(self, goal: any Goal, index: Int, lab: Lab, seen: [Lab], limit: F64) -> F64 {
   var cost = style_cost(lab) + @lines[index].whim_cost(lab)
   for other, line in @lines {
     if cost > limit { break }
     if other == index { continue }
-    if line.meets[index] and @goal is some(goal) {
+    if line.meets[index] {
       distance = color.ciede2000(lab, line.lab)
       cost += @meeting_cost(distance) + goal.ordinary_cost(index, other, distance)
       if cost <= limit { cost += goal.seen_cost(seen, line.seen) }
     } else {
-      cost += @pair_cost(lab, line.lab, line.meets[index])
+      cost += apart_cost(lab, line.lab)
     }
   }
 
   cost
 }
 
-// All routes push each other apart a little, and neighbors more. Falling short outweighs that, and
-// grows so steeply that one pair isn't sacrificed for the rest when the minimum is out of reach.
-fn Search.pair_cost(self, first: Lab, second: Lab, is_meeting: Bool) -> F64 {
-  if not is_meeting and are_plainly_unlike(first, second) { return 0.0 }
-  distance = color.ciede2000(first, second)
-  if not is_meeting { return 0.5 * (-distance / 4.0).exp() }
-  @meeting_cost(distance)
+// All routes push each other apart a little, even those that never meet.
+fn apart_cost(first: Lab, second: Lab) -> F64 {
+  if are_plainly_unlike(first, second) { return 0.0 }
+  0.5 * (-color.ciede2000(first, second) / 4.0).exp()
 }
 
+// Neighbors push harder. Falling short outweighs that, and grows so steeply that one pair isn't
+// sacrificed for the rest when the minimum is out of reach.
 fn Search.meeting_cost(self, distance: F64) -> F64 {
   (-distance / 8.0).exp() + 0.4 * (max(@target - distance, 0.0) / 4.0).expm1()
 }
@@ -236,10 +268,12 @@ fn Search.usual_standing(self) -> Standing {
     standing.cost += style_cost(line.lab) + line.whim_cost(line.lab)
     for position, other in @lines {
       if position >= index and not other.is_locked { continue }
-      is_meeting = line.meets[position]
-      standing.cost += @pair_cost(line.lab, other.lab, is_meeting)
-      if is_meeting and color.ciede2000(line.lab, other.lab) < @target {
-        standing.is_under_floor = true
+      if line.meets[position] {
+        distance = color.ciede2000(line.lab, other.lab)
+        standing.cost += @meeting_cost(distance)
+        if distance < @target { standing.is_under_floor = true }
+      } else {
+        standing.cost += apart_cost(line.lab, other.lab)
       }
     }
   }

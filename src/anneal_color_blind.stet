@@ -10,27 +10,31 @@ const seen_weight = 0.1
 // What a stage never gives up, even for a round.
 type Hold =
   | nothing
-  | floors      // the ordinary difference that each two lines have to keep
+  | floors
   | everything  // the floors, and that no color-blind shortfall is worse than the best palette's
 
-// Each stage heats the best palette so far, and cools it again.
-// - `heat` is the temperature that it starts at, and the search's rounds are divided by `haste`.
-// - `stride` is how much it aims to lessen the worst color-blind shortfall by.
-table Stage | heat: F64 | haste: Int | stride: Difference | drops_favorites: Bool | hold: Hold {
-  varied    | 0.5       | 1          | 5                  | false                 | :floors
-  roaming   | 0.5       | 1          | 5                  | true                  | :nothing
-  polishing | 0.01      | 2          | 0.25               | false                 | :everything
+// Each stage heats the best palette so far to its temperature, and cools it over a percent of the
+// usual rounds. It aims to lessen the worst color-blind shortfall by its stride. Once a stage has
+// dropped the seed's favorite hues, they stay dropped.
+table Stage | temperature: F64 | percent: Int | stride: Difference | drops_hues: Bool | hold: Hold {
+  varied    | 0.5              | 100          | 5                  | false            | :floors
+  roaming   | 0.5              | 100          | 5                  | true             | :nothing
+  polishing | 0.01             | 50           | 0.25               | false            | :everything
 }
 
 data KindMinimum { kind: Kind, minimum: Difference }
 
-data ColorBlindGoal {
-  ordinary_minimum: Difference,
-  kinds: List<KindMinimum>,
-  floors: List<List<Difference>>,  // the ordinary difference that each two lines have to keep
-  stage: Stage = :varied,
-  worst_seen: Difference = 0,  // the worst color-blind shortfall in the best palette so far
-}
+// Her minimums, which never change. A kind whose minimum is 0 is left out.
+data Minimums { ordinary: Difference, kinds: List<KindMinimum> }
+
+// The ordinary difference that each two lines have to keep.
+type Floors = List<List<Difference>>
+
+// What the search has won so far, which each stage hands on to the next.
+data Gains { floors: Floors, best: Standing }
+
+// The goal of one stage.
+data ColorBlindGoal { minimums: Minimums, stage: Stage, gains: Gains }
 
 fn Search.adapt_for_color_blindness(edit self, usual: Palette, rounds: Size) -> Palette {
   claim if succeeds { identical(result.network, usual.network) }
@@ -40,106 +44,91 @@ fn Search.adapt_for_color_blindness(edit self, usual: Palette, rounds: Size) -> 
   claim if succeeds { result.is_no_worse_than(usual) }
 
   if not usual.compare().has_color_blind_shortfall() { return usual }
-  @set_goal(usual)
-  if not @run_stage(:varied, rounds).meets_every_minimum() { _ = @run_stage(:roaming, rounds) }
-
-  _ = @run_stage(:polishing, rounds)
+  minimums = Minimums(usual.network)
+  for edit line in @lines { line.seen = minimums.as_seen(usual.colors[line.route]) }
+  floors = minimums.floors(@lines)
+  var gains = Gains { best: minimums.standing(self, floors), floors }
+  @run_stage(:varied, minimums, edit gains, rounds)
+  if not gains.best.meets_every_minimum() { @run_stage(:roaming, minimums, edit gains, rounds) }
+  @run_stage(:polishing, minimums, edit gains, rounds)
 
   // The floors should see to this, but the rule doesn't rely on the search.
   adapted = @palette(usual.network)
   if adapted.has_lost_ground(usual) { usual } else { adapted }
 }
 
-fn Search.set_goal(edit self, usual: Palette) {
-  map = usual.network
+fn Search.run_stage(edit self, stage: Stage, minimums: Minimums, edit gains: Gains, rounds: Size) {
+  if stage.drops_hues { @drop_favorites() }
+  var goal = ColorBlindGoal { minimums, stage, gains }
+  @anneal(edit goal, stage.temperature, rounds * stage.percent / 100)
+  gains = goal.gains
+}
+
+ColorBlindGoal is Goal {
+  fn as_seen(self, rgb: Rgb) -> List<Lab> { @minimums.as_seen(rgb) }
+
+  fn ordinary_cost(self, first: Int, second: Int, distance: F64) -> F64 {
+    is_under_floor = color.round_down(distance) < @gains.floors[first][second]
+    if is_under_floor and @stage.hold != :nothing { return F64.infinity() }
+    ordinary_weight * shortfall(distance, @minimums.ordinary)
+  }
+
+  // Every shortfall costs something. One that isn't a stride better than the best palette's worst
+  // costs far more, so the search keeps working on the worst, however far out of reach a minimum
+  // is.
+  fn seen_cost(self, first: [Lab], second: [Lab]) -> F64 {
+    worst = @gains.best.worst_seen
+    tolerated = max(worst - @stage.stride, 0)
+    var cost = 0.0
+    for index, each in @minimums.kinds {
+      distance = color.ciede2000(first[index], second[index])
+      is_new_worst = each.minimum - color.round_down(distance) > worst
+      if is_new_worst and @stage.hold == :everything { return F64.infinity() }
+      cost += seen_weight * shortfall(distance, each.minimum)
+        + (shortfall(distance, each.minimum - tolerated) / F64(@stage.stride)).powi(2)
+    }
+
+    cost
+  }
+
+  fn standing(self, search: Search) -> Standing { @minimums.standing(search, @gains.floors) }
+
+  fn note_best(edit self, lines: [Line], standing: Standing) {
+    if standing.worst_ordinary < @gains.best.worst_ordinary {
+      // No palette that gave up this gain could be the best, however good it was otherwise.
+      @gains.floors = @minimums.floors(lines)
+    }
+
+    @gains.best = standing
+  }
+}
+
+fn Minimums.new(map: Network) -> Minimums {
   kinds = Kind.all
     .filter_map(kind => KindMinimum { kind, minimum: try map.color_blind_minimums.get(kind) })
     .filter(each => each.minimum > 0)
-  @goal = ColorBlindGoal { ordinary_minimum: map.minimum, kinds, floors: @floors(map.minimum) }
-  for index in 0..@lines.size {
-    @lines[index].seen = @as_seen(usual.colors[@lines[index].route])
-  }
+  Minimums { ordinary: map.minimum, kinds }
+}
+
+fn Minimums.as_seen(self, rgb: Rgb) -> List<Lab> {
+  @kinds.map(each => each.kind.simulate(rgb).lab())
 }
 
 // Lines that meet have to keep the minimum, or as much of it as they have now.
-fn Search.floors(self, minimum: Difference) -> List<List<Difference>> {
-  @lines.map(line => @lines.map(other => min(rounded_difference(line.lab, other.lab), minimum)))
+fn Minimums.floors(self, lines: [Line]) -> Floors {
+  lines.map(line => lines.map(other => min(rounded_difference(line.lab, other.lab), @ordinary)))
 }
-
-fn rounded_difference(first: Lab, second: Lab) -> Difference {
-  color.round_down(color.ciede2000(first, second))
-}
-
-fn Search.as_seen(self, rgb: Rgb) -> List<Lab> {
-  goal = @goal else return []
-  goal.kinds.map(each => each.kind.simulate(rgb).lab())
-}
-
-// Leaves the lines at the best palette that they had along the way, and returns its standing.
-fn Search.run_stage(edit self, stage: Stage, full_rounds: Size) -> Standing {
-  if stage.drops_favorites { @drop_favorites() }
-  rounds = full_rounds / stage.haste
-  var best = @lines, best_standing = @standing()
-  for round in 0..rounds {
-    edit goal = @current_goal()
-    (goal.stage, goal.worst_seen) = (stage, best_standing.worst_seen)
-    @run_round(cooled(stage.heat, F64(round) / F64(rounds)))
-    standing = @standing()
-    if standing >= best_standing { continue }
-    if standing.worst_ordinary < best_standing.worst_ordinary {
-      // No palette that gave up this gain could be the best, however good it was otherwise.
-      @current_goal().floors = @floors(@current_goal().ordinary_minimum)
-    }
-
-    (best, best_standing) = (copy @lines, standing)
-  }
-
-  @lines = best
-  best_standing
-}
-
-fn Search.current_goal(self) -> edit ColorBlindGoal { @goal else panic("the goal is set first") }
-
-// What two lines that meet cost for their ordinary difference, on top of the usual.
-fn ColorBlindGoal.ordinary_cost(self, first: Int, second: Int, distance: F64) -> F64 {
-  is_under_floor = color.round_down(distance) < @floors[first][second]
-  if is_under_floor and @stage.hold != :nothing { return F64.infinity() }
-  ordinary_weight * shortfall(distance, @ordinary_minimum)
-}
-
-// Every shortfall costs something. One that isn't a stride better than the best palette's worst
-// costs far more, so the search keeps working on the worst, however far out of reach a minimum is.
-fn ColorBlindGoal.seen_cost(self, first: [Lab], second: [Lab]) -> F64 {
-  tolerated = max(@worst_seen - @stage.stride, 0)
-  var cost = 0.0
-  for index, each in @kinds {
-    distance = color.ciede2000(first[index], second[index])
-    is_new_worst = each.minimum - color.round_down(distance) > @worst_seen
-    if is_new_worst and @stage.hold == :everything { return F64.infinity() }
-    cost += seen_weight * shortfall(distance, each.minimum)
-      + (shortfall(distance, each.minimum - tolerated) / F64(@stage.stride)).powi(2)
-  }
-
-  cost
-}
-
-fn shortfall(distance: F64, minimum: Difference) -> F64 {
-  max(min(F64(minimum), out_of_reach) - distance, 0.0)
-}
-
-fn Standing.meets_every_minimum(self) -> Bool { @worst_ordinary == 0 and @worst_seen == 0 }
 
 // The differences are rounded as the report's are, so the two agree on a pair that's at a minimum.
-fn Search.standing(self) -> Standing {
-  goal = @current_goal()
-  var standing = Standing { cost: @usual_standing().cost }
-  for index, line in @lines {
-    for position, other in @lines[..index] {
+fn Minimums.standing(self, search: Search, floors: Floors) -> Standing {
+  var standing = Standing { cost: search.usual_standing().cost }
+  for index, line in search.lines {
+    for position, other in search.lines[..index] {
       if not line.meets[position] or (line.is_locked and other.is_locked) { continue }
       difference = rounded_difference(line.lab, other.lab)
-      if difference < goal.floors[index][position] { standing.is_under_floor = true }
-      standing.worst_ordinary = max(standing.worst_ordinary, goal.ordinary_minimum - difference)
-      for at, each in goal.kinds {
+      if difference < floors[index][position] { standing.is_under_floor = true }
+      standing.worst_ordinary = max(standing.worst_ordinary, @ordinary - difference)
+      for at, each in @kinds {
         seen = rounded_difference(line.seen[at], other.seen[at])
         standing.worst_seen = max(standing.worst_seen, each.minimum - seen)
         standing.cost += seen_weight * shortfall(F64(seen), each.minimum)
@@ -148,4 +137,14 @@ fn Search.standing(self) -> Standing {
   }
 
   standing
+}
+
+fn Standing.meets_every_minimum(self) -> Bool { @worst_ordinary == 0 and @worst_seen == 0 }
+
+fn rounded_difference(first: Lab, second: Lab) -> Difference {
+  color.round_down(color.ciede2000(first, second))
+}
+
+fn shortfall(distance: F64, minimum: Difference) -> F64 {
+  max(min(F64(minimum), out_of_reach) - distance, 0.0)
 }
