@@ -2,7 +2,7 @@ import codec
 import sha256
 import sim
 import ./mishaps { Mishap, Mishaps, Schedule, Unlucky }
-import ./network_files { hub_json, with_minimums }
+import ./sample_files { hub_json, with_minimums }
 import ./sketches { KindMinimums, RouteSketch, Sketch }
 
 fn hub(names: [Text], minimum: Int, color_blind: Str = "") -> Network {

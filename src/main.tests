@@ -1,7 +1,7 @@
 // Tests of whole runs, on a simulated machine. This file has the plainest, and the helpers for
 // those in end_to_end/, which has a file for each topic.
 import server/scenarios { CommandResult, run_command, write_file }
-import ./network_files { network_json, route_json }
+import ./sample_files { network_json, route_json }
 
 pub const harbor: Str = embed "../examples/harbor.json"
 pub const harbor_report: Str = embed "../examples/harbor.txt"

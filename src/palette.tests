@@ -1,4 +1,4 @@
-import ./network_files { network_json, route_json }
+import ./sample_files { network_json, route_json }
 import ./sketches { KindMinimums, Sketch, gray }
 
 const black = "#000000"

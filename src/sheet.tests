@@ -1,6 +1,6 @@
 import ./candidates { NewColor }
 import ./network { Network }
-import ./network_files { network_json, route_json }
+import ./sample_files { network_json, route_json }
 import ./sketches { KindMinimums, Sketch, gray }
 
 fn drawn(palette: Palette) -> Text { draw(palette, palette.compare(), 1) }

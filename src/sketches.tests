@@ -3,7 +3,7 @@ import ./candidates { Hls, NewColor }
 import ./color { Difference, Rgb }
 import ./color_blindness { Kind }
 import ./network { Network }
-import ./network_files { network_json, route_json, with_minimums }
+import ./sample_files { network_json, route_json, with_minimums }
 
 pub type Stop = ash | birch | cedar | dock | elm | fort
 pub data RouteSketch { stops: List<Stop>, locked: Rgb? } where stops.size <= 4

@@ -1,7 +1,7 @@
 // What color-blind minimums add to the report, and when they change the exit code.
 import server/scenarios { CommandResult, read_file, run_command, write_file }
 import ../main { clash, expect_run, four_routes, harbor, refusal, with_tool }
-import ../network_files { with_minimums }
+import ../sample_files { with_minimums }
 
 test "locked routes that look alike to color-blind riders only get a warning" with scenarios {
   source = """

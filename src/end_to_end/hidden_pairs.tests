@@ -1,7 +1,7 @@
 // What --hide-locked-pairs takes out of the report and the sheet, and what it leaves.
 import server/scenarios { CommandResult, read_file, run_command, write_file }
 import ../main { clash, expect_run, four_routes, harbor, with_tool }
-import ../network_files { with_minimums }
+import ../sample_files { with_minimums }
 
 test "with locked pairs hidden, the lists fill up from those that remain" with scenarios {
   expected = """

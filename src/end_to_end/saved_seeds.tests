@@ -4,7 +4,7 @@ import ../anneal
 import ../color { Difference }
 import ../converter { Converter }
 import ../main { expect_run, harbor, harbor_report, with_tool }
-import ../network_files { hub_json, network_json, route_json, with_minimums }
+import ../sample_files { hub_json, network_json, route_json, with_minimums }
 
 test "the example's seed still gives its palette" with scenarios {
   with_tool(() => {

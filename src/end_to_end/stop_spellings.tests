@@ -1,7 +1,7 @@
 // Stops that are typed in two ways: those that are one stop, and those that are only nearly alike.
 import server/scenarios { CommandResult, run_command, write_file }
 import ../main { expect_run, four_routes, with_tool }
-import ../network_files { with_minimums }
+import ../sample_files { with_minimums }
 
 test "a clash is reported though its stop was typed in two ways" with scenarios {
   (one, other) = each(
