@@ -1,6 +1,8 @@
 // Reads the designer's file, and checks it.
 part of network
 
+import ./spelling { route_key }
+
 type Name = Text where not stop_key(it).is_empty(), "can't be blank"
 type RouteEntries = List<RouteEntry> where not it.is_empty(), "needs at least one route"
 
@@ -69,7 +71,7 @@ pub spec fn NetworkFile.describes(self, network: Network) -> Bool {
     and (every index, entry in @routes {
       network.routes[index].name == entry.name
         and network.routes[index].locked == entry.locked
-        and network.routes[index].has_spellings(entry.stops)
+        and network.routes[index].spellings.are_of(entry.stops)
     })
     and (every first in 0..@routes.size {
       every second in 0..@routes.size { network.meets(first, second) == @meets(first, second) }
