@@ -57,7 +57,7 @@ spec fn Network.has_near_miss(self, miss: NearMiss) -> Bool {
     )?.name == miss.second_stop
 }
 
-spec fn names(misses: [NearMiss], first: Int, second: Int) -> Bool {
+spec fn has_pair(misses: [NearMiss], first: Int, second: Int) -> Bool {
   any miss in misses { miss.first == first and miss.second == second }
 }
 
@@ -70,7 +70,7 @@ pub fn Network.near_misses(self) -> List<NearMiss> {
   // She's told of every such pair, and of no other.
   claim every first in 0..@routes.size {
     every second in 0..@routes.size {
-      if @nearly_meets(first, second) { names(result, first, second) }
+      if @nearly_meets(first, second) { has_pair(result, first, second) }
     }
   }
 

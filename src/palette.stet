@@ -39,14 +39,14 @@ spec fn Pair.is_true_of(self, network: Network, colors: [Rgb]) -> Bool {
     and @difference == color.difference(colors[@first], colors[@second])
 }
 
-spec fn names(pairs: [Pair], first: Int, second: Int) -> Bool {
+spec fn has_pair(pairs: [Pair], first: Int, second: Int) -> Bool {
   any pair in pairs { pair.first == first and pair.second == second }
 }
 
 fn measure_pairs(network: Network, colors: [Rgb]) -> List<Pair> {
   claim every pair in result { pair.is_true_of(network, colors) }
   claim every second in 0..colors.size {
-    every first in 0..second { names(result, first, second) }
+    every first in 0..second { has_pair(result, first, second) }
   }
 
   var pairs = List<Pair>()
@@ -54,7 +54,7 @@ fn measure_pairs(network: Network, colors: [Rgb]) -> List<Pair> {
     for first in 0..second {
       // The pairs of all earlier routes stay in the list.
       invariant every done in 0..second {
-        every other in 0..done { names(pairs, other, done) }
+        every other in 0..done { has_pair(pairs, other, done) }
       }
 
       difference = color.difference(colors[first], colors[second])
@@ -140,7 +140,7 @@ pub fn Palette.compare(self) -> Comparison {
   // Two routes that meet differ by the minimum, or else they're named.
   claim every second in 0..@colors.size {
     every first in 0..second {
-      if @network.meets(first, second) and not names(result.short, first, second) {
+      if @network.meets(first, second) and not has_pair(result.short, first, second) {
         color.difference(@colors[first], @colors[second]) >= @network.minimum
       }
     }
@@ -187,9 +187,9 @@ spec fn Palette.has_seen_comparison(self, seen: SeenComparison) -> Bool {
     and (every second in 0..@colors.size {
       every first in 0..second {
         if @falls_short_with(seen.kind, first, second) {
-          names(seen.short, first, second)
+          has_pair(seen.short, first, second)
         } else if @looks_alike(seen.kind, first, second) {
-          names(seen.locked_alike, first, second)
+          has_pair(seen.locked_alike, first, second)
         }
       }
     })
@@ -239,7 +239,7 @@ fn Palette.meetings_as_seen(self, kind: Kind) -> List<Pair> {
 
   claim every second in 0..@colors.size {
     every first in 0..second {
-      if @network.meets(first, second) { names(result, first, second) }
+      if @network.meets(first, second) { has_pair(result, first, second) }
     }
   }
 
