@@ -1,9 +1,10 @@
 // The palette, its weakest pairs and any stops that may be misspelled, as text for a terminal.
 import unicode
 import ./network { NearMiss, Network, Route }
+import ./pair_list { PairList }
 import ./palette { Comparison, Pair, Palette, SeenComparison }
 
-// Every pair that falls short is listed. Of the others, only this many of each kind are.
+// How many rows each list of the closest pairs has room for.
 const closest_meeting = 5
 const closest_apart = 3
 const closest_as_seen = 3
@@ -36,34 +37,10 @@ pub fn write(
         + near_miss_table(palette.network, palette.network.near_misses())
     )
 
-  enough = pairs_to_show(palette, comparison.enough, hide_locked_pairs)
-  apart = pairs_to_show(palette, comparison.apart, hide_locked_pairs)
-  next = if comparison.short.is_empty() { "Most" } else { "Next most" }
   "Palette for seed {seed}:\n{route_table(palette)}\n{verdict(palette, comparison)}\n"
-    + section("Falling short", palette, comparison.short)
-    + section("{next} likely to be confused", palette, enough.first_items(closest_meeting))
-    + section("Most alike of those that never meet", palette, apart.first_items(closest_apart))
+    + sections(palette, ordinary_lists(comparison), hide_locked_pairs)
     + color_blind_parts(palette, comparison)
     + near_miss_section(palette.network)
-}
-
-// Don't pass it pairs that are under a minimum. She's told of those even if both routes are locked.
-pub fn pairs_to_show(palette: Palette, pairs: [Pair], hide_locked_pairs: Bool) -> List<Pair> {
-  claim if not hide_locked_pairs { result == pairs }
-  claim if hide_locked_pairs {
-    result == pairs.filter(pair => palette.is_new(pair.first) or palette.is_new(pair.second))
-  }
-
-  // A pair with a new route never moves down, so it can't drop off a list of the closest.
-  claim every index, pair in pairs {
-    if palette.is_new(pair.first) or palette.is_new(pair.second) {
-      result.first_items(index + 1).has(pair)
-    }
-  }
-
-  pairs.filter(
-    pair => not (hide_locked_pairs and palette.network.are_both_locked(pair.first, pair.second))
-  )
 }
 
 pub fn status(route: Route) -> Str {
@@ -95,19 +72,43 @@ pub fn seen_verdict(seen: SeenComparison) -> Text {
     + "{bound.with_noun("pair", "pairs")} with a new route."
 }
 
-pub data PairList { title: Text, pairs: [Pair], is_under_minimum: Bool }
+// The first list after the ordinary verdict, both here and on the sheet.
+pub fn short_list(comparison: Comparison) -> PairList {
+  PairList { title: "Falling short", pairs: comparison.short, role: :under_minimum }
+}
 
-// The lists that follow a kind's verdict, both here and on the sheet.
+fn ordinary_lists(comparison: Comparison) -> [PairList; 3] {
+  next = if comparison.short.is_empty() { "Most" } else { "Next most" }
+  [
+    short_list(comparison),
+    PairList {
+      title: "{next} likely to be confused",
+      pairs: comparison.enough,
+      role: :closest(closest_meeting),
+    },
+    PairList {
+      title: "Most alike of those that never meet",
+      pairs: comparison.apart,
+      role: :closest(closest_apart),
+    },
+  ]
+}
+
+// The lists that follow a kind's verdict, both here and on the sheet. They have nothing to hide,
+// since two locked routes are only in them as a warning.
 pub fn seen_lists(seen: SeenComparison) -> [PairList; 3] {
   kind = seen.kind.name
-  closest = seen.enough.first_items(closest_as_seen)
   [
-    PairList { title: "Falling short with {kind}", pairs: seen.short, is_under_minimum: true },
-    PairList { title: "Closest that pass with {kind}", pairs: closest, is_under_minimum: false },
+    PairList { title: "Falling short with {kind}", pairs: seen.short, role: :under_minimum },
+    PairList {
+      title: "Closest that pass with {kind}",
+      pairs: seen.enough,
+      role: :closest(closest_as_seen),
+    },
     PairList {
       title: "Locked and alike with {kind}",
       pairs: seen.locked_alike,
-      is_under_minimum: true,
+      role: :under_minimum,
     },
   ]
 }
@@ -119,9 +120,14 @@ pub fn remark(palette: Palette, pair: Pair) -> Text {
   if is_fixed { "{phrase}, both locked" } else { phrase }
 }
 
-fn section(title: Str, palette: Palette, pairs: [Pair]) -> Text {
-  if pairs.is_empty() { return "" }
-  "\n{title}:\n{pair_table(palette, pairs)}"
+fn sections(palette: Palette, lists: [PairList; 3], hide_locked_pairs: Bool = false) -> Text {
+  var text = ""
+  for list in lists {
+    pairs = list.shown(palette, hide_locked_pairs)
+    if not pairs.is_empty() { text += "\n{list.title}:\n{pair_table(palette, pairs)}" }
+  }
+
+  text
 }
 
 fn color_blind_parts(palette: Palette, comparison: Comparison) -> Text {
@@ -143,9 +149,7 @@ fn color_blind_part(palette: Palette, seen: SeenComparison) -> Text {
       }
   )
 
-  var part = "\n{seen_verdict(seen)}\n"
-  for list in seen_lists(seen) { part += section(list.title, palette, list.pairs) }
-  part
+  "\n{seen_verdict(seen)}\n" + sections(palette, seen_lists(seen))
 }
 
 fn near_miss_section(map: Network) -> Text {

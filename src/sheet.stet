@@ -5,6 +5,7 @@ import unicode
 import ./color { Rgb }
 import ./color_blindness { Kind }
 import ./network { Contact }
+import ./pair_list { PairList }
 import ./palette { Comparison, Pair, Palette, SeenComparison }
 import ./report
 
@@ -42,15 +43,8 @@ pub fn draw(
   }
 
   page.add_swatches(palette)
-  if not comparison.short.is_empty() {
-    page.add_line("Falling short", 18, warning)
-    page.add_grid(comparison.short.map(pair => card(palette, pair, warning)), card_height)
-  }
-
-  enough = report.pairs_to_show(palette, comparison.enough, hide_locked_pairs)
-  if not enough.is_empty() {
-    page.add_line("Neighbors, the most likely to be confused first", 18, ink)
-    page.add_grid(enough.map(pair => card(palette, pair, hairline)), card_height)
+  for list in [report.short_list(comparison), neighbor_list(comparison)] {
+    page.add_cards(palette, list, hide_locked_pairs)
   }
 
   for seen in comparison.color_blind { page.add_simulation(palette, seen) }
@@ -66,6 +60,15 @@ pub fn draw(
   picture.xml()
 }
 
+// Unlike the report, the sheet has room for every pair that meets.
+fn neighbor_list(comparison: Comparison) -> PairList {
+  PairList {
+    title: "Neighbors, the most likely to be confused first",
+    pairs: comparison.enough,
+    role: :closest(comparison.enough.size),
+  }
+}
+
 fn Page.add_simulation(edit self, palette: Palette, seen: SeenComparison) {
   @add_line("Simulated {seen.kind.name}", 26, ink)
   @add_line(
@@ -75,12 +78,21 @@ fn Page.add_simulation(edit self, palette: Palette, seen: SeenComparison) {
   )
   @add_line(report.seen_verdict(seen), 14, if seen.short.is_empty() { ink } else { warning })
   @add_swatches(palette, seen.kind)
-  for list in report.seen_lists(seen) {
-    if list.pairs.is_empty() { continue }
-    (heading, border) = if list.is_under_minimum { (warning, warning) } else { (ink, hairline) }
-    @add_line(list.title, 18, heading)
-    @add_grid(list.pairs.map(pair => card(palette, pair, border, seen.kind)), card_height)
-  }
+  for list in report.seen_lists(seen) { @add_cards(palette, list, seen_with: seen.kind) }
+}
+
+fn Page.add_cards(
+  edit self,
+  palette: Palette,
+  list: PairList,
+  hide_locked_pairs: Bool = false,
+  seen_with: Kind? = none,
+) {
+  pairs = list.shown(palette, hide_locked_pairs)
+  if pairs.is_empty() { return }
+  (heading, border) = if list.role is :under_minimum { (warning, warning) } else { (ink, hairline) }
+  @add_line(list.title, 18, heading)
+  @add_grid(pairs.map(pair => card(palette, pair, border, seen_with)), card_height)
 }
 
 fn Page.add_swatches(edit self, palette: Palette, seen_with: Kind? = none) {
