@@ -52,24 +52,27 @@ pub fn verdict(palette: Palette, comparison: Comparison) -> Text {
   claim result.starts_with("The minimum difference of {palette.network.minimum} is NOT met")
     == not comparison.short.is_empty()
 
-  meeting = comparison.short.size + comparison.enough.size
-  if meeting == 0 { return "No routes meet." }
-  outcome = if comparison.short.is_empty() { "met" } else { "NOT met" }
-  count = if comparison.short.is_empty() { meeting } else { comparison.short.size }
-  "The minimum difference of {palette.network.minimum} is {outcome} by {count.with_commas()} of "
-    + "{meeting.with_noun("pair", "pairs")} of neighboring routes."
+  if comparison.short.is_empty() and comparison.enough.is_empty() { return "No routes meet." }
+  outcome = tally(comparison.short, comparison.enough)
+  "The minimum difference of {palette.network.minimum} is {outcome} of neighboring routes."
 }
 
 pub fn seen_verdict(seen: SeenComparison) -> Text {
   claim result.starts_with("With {seen.kind.name}, the minimum of {seen.minimum} is NOT met")
     == not seen.short.is_empty()
 
-  bound = seen.short.size + seen.enough.size
-  if bound == 0 { return "With {seen.kind.name}, no new route meets another." }
-  outcome = if seen.short.is_empty() { "met" } else { "NOT met" }
-  count = if seen.short.is_empty() { bound } else { seen.short.size }
-  "With {seen.kind.name}, the minimum of {seen.minimum} is {outcome} by {count.with_commas()} of "
-    + "{bound.with_noun("pair", "pairs")} with a new route."
+  if seen.short.is_empty() and seen.enough.is_empty() {
+    return "With {seen.kind.name}, no new route meets another."
+  }
+
+  outcome = tally(seen.short, seen.enough)
+  "With {seen.kind.name}, the minimum of {seen.minimum} is {outcome} with a new route."
+}
+
+// Returns a phrase such as "met by 3 of 3 pairs" or "NOT met by 1 of 3 pairs".
+fn tally(short: [Pair], enough: [Pair]) -> Text {
+  (outcome, count) = if short.is_empty() { ("met", enough.size) } else { ("NOT met", short.size) }
+  "{outcome} by {count.with_commas()} of {(short.size + enough.size).with_noun("pair", "pairs")}"
 }
 
 // The first list after the ordinary verdict, both here and on the sheet.
