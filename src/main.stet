@@ -77,6 +77,8 @@ claim before io.save(path, picture, _) {
   }
 }
 
+// This is a deliberate copy of `is_json_name`. If the claims called that, one slip would change
+// both the check and the rule that it's held to.
 spec fn ends_in_json(name: Str) -> Bool { name.lower_ascii().ends_with(".json") }
 
 // Nothing is saved under a name that ends in .json. A save follows links, so that goes for the name
@@ -103,26 +105,38 @@ fn read_network(file: cli.File) -> Network {
   Network.parse(source) catch e { fail Failure { status: :bad_input, message: "{file}: {e}" } }
 }
 
-// It fails with this status if the sheet is the network or is named like one, or if the system
-// can't tell.
+// Fails with this status if the sheet is refused.
 fn check_sheet_spares_networks(options: Options, status: Status) {
   file = options.sheet else return
-  is_json = is_json_name(file.path().display())
-    or (Disk.save_target(file.path()) is :other(target) and is_json_name(target))
-  is_network = io.is_same_file(file.path(), options.network.path()) catch e {
-    if not is_json { fail Failure { status, message: "{e}" } }
-    false
+  is_json = leads_to_json(file.path())
+
+  // If several reasons apply, she's given the most telling. The network's own name usually ends in
+  // .json, so being the network comes first. The system's error comes last, since a name that ends
+  // in .json would be refused whatever the system had said.
+  message = match compare_files(file.path(), options.network.path()) {
+    :same => "the sheet would replace the network"
+    _ if is_json => "the sheet can't be saved under a name that ends in .json"
+    :unknown(error) => "{error}"
+    :different => return
   }
 
-  if is_network {
-    fail Failure { status, message: "the sheet would replace the network" }
-  }
-
-  if is_json {
-    fail Failure { status, message: "the sheet can't be saved under a name that ends in .json" }
-  }
+  fail Failure { status, message }
 }
 
+type Sameness = same | different | unknown(io.Error)
+
+fn compare_files(one: Path, other: Path) -> Sameness {
+  is_same = io.is_same_file(one, other) catch e { return :unknown(e) }
+  if is_same { :same } else { :different }
+}
+
+// A save follows links, so the name that the path leads to counts too.
+fn leads_to_json(path: Path) -> Bool {
+  is_json_name(path.display())
+    or (Disk.save_target(path) is :other(target) and is_json_name(target))
+}
+
+// The claims have their own copy of this, `ends_in_json`. Don't merge the two.
 fn is_json_name(name: Str) -> Bool { name.lower_ascii().ends_with(".json") }
 
 fn run(options: Options) -> Status {

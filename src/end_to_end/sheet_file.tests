@@ -157,6 +157,14 @@ test "a sheet that ends in .json is refused, wherever it leads" with scenarios {
   })
 }
 
+test "a sheet is refused if the system can't tell whether it's the network" with scenarios {
+  with_tool(() => {
+    make_link("loop.svg", "loop.svg")
+    expect run_command("clash --sheet loop.svg")
+      == refusal(`"loop.svg": the path or the operation is invalid`)
+  })
+}
+
 test "the sheet doesn't replace a network by a link made during the search" with scenarios {
   with_tool(() => {
     write_file("other.json", park)
