@@ -1,7 +1,6 @@
 // The swatch sheet: an SVG picture of the palette, and of each two routes that meet, side by side.
 // It goes on to simulate each kind of color blindness that has a minimum.
 import markup
-import unicode
 import ./color { Rgb }
 import ./color_blindness { Kind }
 import ./network { Contact }
@@ -181,12 +180,13 @@ fn label(words: Str, left: Int, baseline: Int, size: Int, fill: Rgb, room: Int) 
 
 // The viewer chooses the font, so these allow for a wide one.
 fn width_in_ems(character: Char) -> F64 {
+  // Outside ASCII, a color emoji is nearly this wide, and so is the Arabic ض.
+  if Int(character) > 127 { return 1.3 }
   match character {
     ' ' | '\'' | '(' | ')' | ',' | '-' | '.' | '/' | 'I' | 'f' | 'i' | 'j' | 'l' | 'r' | 't' => 0.42
     '#' | '%' | '+' | '<' | '=' | '>' | '@' | '^' | '~' | 'M' | 'W' | 'm' | 'w' => 1.0
-    '&' => 0.8
-    _ if Int(character) > 127 => 1.3  // A color emoji is nearly this wide, and so is the Arabic ض.
-    _ if unicode.is_upper(character) => 0.8
-    else => 0.64 * F64(unicode.char_width(character))
+    '&' | 'A'..='Z' => 0.8
+    '\u{0}'..='\u{1f}' | '\u{7f}' => 0.0  // These are the control characters.
+    else => 0.64
   }
 }
