@@ -18,7 +18,7 @@ table Spelled | typed: Str      | number: Int | family: Int? {
 type SpelledStops = List<Spelled> where it.size <= 3
 type SpelledRoutes = List<SpelledStops> where 1 <= it.size <= 6
 
-// This is written from the ticket's words, and shares nothing with the program.
+// A plain model of which stops she's told of. It shares nothing with the program.
 fn plain_near_misses(routes: [SpelledStops], crossed: [(Int, Int)]) -> List<NearMiss> {
   var misses = List<NearMiss>()
   for first, earlier in routes {

@@ -42,7 +42,8 @@ test "locks hold, and each pair is in the right list once" (
   }
 }
 
-// This is written from the ticket's words, and shares only the measure with the program.
+// A plain model of one kind's three lists. It shares only the measure and the way that two routes
+// meet with the program.
 fn plain_comparison(
   sketch: Sketch,
   colors: [Rgb],
