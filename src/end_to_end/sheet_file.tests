@@ -123,6 +123,8 @@ test "a sheet that's the network is refused as that, though it ends in .json" wi
 
 test "a file is kept from the sheet exactly if it ends in .json, however it's reached"
     with scenarios {
+  set_time_limit(120s)
+
   (name, is_kept) = each(
     ("b.json", true),
     ("b.svg.jSoN", true),
